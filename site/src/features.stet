@@ -1,0 +1,83 @@
+// The things that the drawings have to show.
+import json { Json }
+import ./box { Cell, Place, Side }
+
+pub table Shape | label: Str {
+  round         | "Round"
+  square        | "Square"
+  wide          | "Wide"
+  tall          | "Tall"
+  grille        | "Grille"
+}
+
+// `moved` finishes a caption, as in "with the lid open".
+pub table Motion | label: Str    | moved: Str {
+  opens          | "Swings open" | "open"
+  slides         | "Slides out"  | "slid out"
+  turns          | "Turns"       | "turned"
+  presses        | "Presses in"  | "pressed"
+  detaches       | "Comes off"   | "removed"
+}
+
+// `numeral` is the reference numeral that labels it in every figure.
+pub data Feature {
+  key numeral: Int = 0,
+  name: Text,
+  place: Place,
+  shape: Shape = :round,
+  is_small: Bool = false,
+  motion: Motion? = none,
+}
+
+pub fn Feature.moves(self) -> Bool { @motion is not none }
+
+pub fn Feature.is_hidden(self) -> Bool { @place is :inside(_) }
+
+// By custom the whole object is 10, and its parts take the even numbers after that.
+pub const object_numeral = 10
+
+pub type Features { pub readonly all: List<Feature> = [] }
+  // No two features share a numeral.
+  // allow(slow-guard): Features are entered by hand, so there are dozens of them at most.
+  claim every later in 0..@all.size {
+    every earlier in 0..later { @all[earlier].numeral < @all[later].numeral }
+  }
+
+pub Shape is Json
+pub Motion is Json
+pub Feature is Json
+pub Features is Json
+
+pub fn Features.new() -> Features { Features {} }
+
+// Numbers the features in the order that they're given.
+pub fn Features.of(features: [Feature]) -> Features {
+  var numbered = Features()
+  for feature in features { numbered.add(feature) }
+  numbered
+}
+
+// Adds the feature under the next numeral.
+pub fn Features.add(edit self, feature: Feature) {
+  highest = @all.last()?.numeral else object_numeral
+  @all.push(Feature { ..feature, numeral: highest + 2 })
+}
+
+// Replaces the feature that has the same numeral, if it's still there.
+pub fn Features.update(edit self, feature: Feature) {
+  at = @all.find_where(other => other.numeral == feature.numeral) else return
+  @all[at] = feature
+}
+
+pub fn Features.remove(edit self, numeral: Int) {
+  at = @all.find_where(feature => feature.numeral == numeral) else return
+  _ = @all.remove(at)
+}
+
+pub fn Features.on(self, side: Side) -> List<Feature> {
+  @all.filter(feature => feature.place.is_on(side))
+}
+
+pub fn Features.at(self, place: Place) -> List<Feature> {
+  @all.filter(feature => feature.place == place)
+}
