@@ -1,0 +1,88 @@
+// Whether two opposite sides really are as alike as someone says that they are.
+import json { Json }
+import unicode
+import ./box { Axis, Place }
+import ./features { Feature, Features }
+
+// Identical sides look the same to someone who faces each in turn, and mirrored ones look flipped.
+pub type Likeness = mirrored | identical
+
+pub Likeness is Json
+
+// Where the partner of a feature in this place has to be. Nothing inside has a partner.
+pub fn partner_place(place: Place, likeness: Likeness) -> Place? {
+  :outside(side, spot) = place else return none
+  match likeness {
+    :mirrored => Place.outside(side.opposite(), spot.mirrored(side.axis))
+    :identical => Place.outside(side.opposite(), spot)
+  }
+}
+
+fn have_same_name(a: Feature, b: Feature) -> Bool {
+  unicode.name_key(a.name) == unicode.name_key(b.name)
+}
+
+fn look_alike(a: Feature, b: Feature) -> Bool {
+  a.shape == b.shape and a.is_small == b.is_small and a.motion == b.motion and have_same_name(a, b)
+}
+
+// The rule as the brief gives it. It's kept apart from the counting that the page does.
+pub spec fn has_partner(features: [Feature], feature: Feature, likeness: Likeness) -> Bool {
+  any other in features {
+    other.place == partner_place(feature.place, likeness) and look_alike(other, feature)
+  }
+}
+
+fn count_alike(features: [Feature], feature: Feature, place: Place) -> Int {
+  claim (result > 0)
+    == any other in features { other.place == place and look_alike(other, feature) }
+
+  features.count(other => other.place == place and look_alike(other, feature))
+}
+
+// Partners are counted, so that one screw can't be the partner of two.
+fn is_matched(features: [Feature], feature: Feature, likeness: Likeness) -> Bool {
+  claim if result { has_partner(features, feature, likeness) }
+
+  place = partner_place(feature.place, likeness) else return false
+  count_alike(features, feature, place) >= max(1, count_alike(features, feature, feature.place))
+}
+
+// The features at either end of an axis that keep its two sides from being alike.
+pub fn unmatched(features: [Feature], axis: Axis, likeness: Likeness) -> List<Feature> {
+  claim if result.is_empty() {
+    every feature in features {
+      if is_across(feature, axis) { has_partner(features, feature, likeness) }
+    }
+  }
+
+  features.filter(
+    feature => is_across(feature, axis) and not is_matched(features, feature, likeness)
+  )
+}
+
+pub fn is_across(feature: Feature, axis: Axis) -> Bool {
+  feature.place is :outside(side, _) and side.axis == axis
+}
+
+// An unmatched feature of the same name on the opposite side, which was likely meant as its
+// partner.
+pub fn near_miss(features: [Feature], feature: Feature, likeness: Likeness) -> Feature? {
+  :outside(side, _) = feature.place else return none
+  wanted = partner_place(feature.place, likeness)
+  unmatched(features, side.axis, likeness)
+    .filter(other => other.place.is_on(side.opposite()) and have_same_name(other, feature))
+    .min_by(other => other.place != wanted)
+}
+
+// Gives a feature the partner that it lacks, by correcting a near miss or else by adding a copy.
+pub fn give_partner(edit features: Features, feature: Feature, likeness: Likeness) {
+  place = partner_place(feature.place, likeness) else return
+  if is_matched(features.all, feature, likeness) { return }
+
+  if near_miss(features.all, feature, likeness) is some(other) {
+    features.update(Feature { ..feature, place, numeral: other.numeral })
+  } else {
+    features.add(Feature { ..feature, place })
+  }
+}
