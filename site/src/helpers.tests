@@ -1,5 +1,6 @@
 import ./box { Cell, Side, Spot, Third }
-import ./features { Feature }
+import ./features { Feature, Features }
+import ./job { Job }
 
 pub fn outside(name: Str, side: Side, column: Third = 1, row: Third = 1) -> Feature {
   Feature { name, place: :outside(side, Spot { column, row }) }
@@ -12,3 +13,7 @@ pub fn inside(name: Str, across: Third, down: Third, back: Third) -> Feature {
 pub fn small(feature: Feature) -> Feature { Feature { ..feature, is_small: true } }
 
 pub fn turning(feature: Feature) -> Feature { Feature { ..feature, motion: :turns } }
+
+pub fn job_with(features: [Feature]) -> Job {
+  Job { title: "gadget", features: Features.of(features) }
+}

@@ -1,0 +1,41 @@
+// Decides which of the six sides need a figure of their own.
+import ./box { Side }
+import ./job { Job }
+import ./symmetry { Likeness, has_partner }
+
+// Why a side is left out. A twin is like its opposite side.
+pub type Excuse = plain | twin(Likeness)
+
+pub spec fn is_fair(job: Job, side: Side, excuse: Excuse) -> Bool {
+  features = job.features.all
+  match excuse {
+    :plain => every feature in features { not feature.place.is_on(side) }
+    :twin(likeness) => job.pair(side.axis).likeness == likeness and every feature in features {
+      if feature.place.is_on(side) or feature.place.is_on(side.opposite()) {
+        has_partner(features, feature, likeness)
+      }
+    }
+  }
+}
+
+// Returns none if the side has to be drawn.
+pub fn excuse_for(job: Job, side: Side) -> Excuse? {
+  claim if result is some(excuse) { is_fair(job, side, excuse) }
+
+  if job.requested.has(side) or is_disputed(job, side) { return none }
+  if not has_features(job, side) { return :plain }
+
+  likeness = try job.pair(side.axis).likeness
+  if side == side.axis.far() { :twin(likeness) } else { none }
+}
+
+pub fn has_features(job: Job, side: Side) -> Bool {
+  job.features.all.any(feature => feature.place.is_on(side))
+}
+
+// Whether a side is said to match its opposite, though their features say otherwise. One of those
+// answers is wrong, so both sides are drawn, even if one of them is bare.
+pub fn is_disputed(job: Job, side: Side) -> Bool {
+  likeness = job.pair(side.axis).likeness else return false
+  not symmetry.unmatched(job.features.all, side.axis, likeness).is_empty()
+}
