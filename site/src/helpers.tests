@@ -1,6 +1,7 @@
 import ./box { Cell, Side, Spot, Third }
 import ./features { Feature, Features }
-import ./job { Job }
+import ./job { Job, Pair }
+import ./symmetry
 
 pub fn outside(name: Str, side: Side, column: Third = 1, row: Third = 1) -> Feature {
   Feature { name, place: :outside(side, Spot { column, row }) }
@@ -16,4 +17,28 @@ pub fn turning(feature: Feature) -> Feature { Feature { ..feature, motion: :turn
 
 pub fn job_with(features: [Feature]) -> Job {
   Job { title: "gadget", features: Features.of(features) }
+}
+
+// What a generated job is made from. Features would seldom match by chance, so each one says
+// whether it's to be left without a partner.
+pub data Answers {
+  features: List<(Feature, Bool)>,
+  depth: Pair,
+  width: Pair,
+  height: Pair,
+  requested: Side?,
+}
+
+pub fn Answers.job(self) -> Job {
+  var job = Job { ..job_with([]), depth: @depth, width: @width, height: @height }
+  if @requested is some(side) { job.requested.push(side) }
+  for (feature, is_alone) in @features {
+    job.features.add(feature)
+    :outside(side, _) = feature.place else continue
+    if not is_alone and job.pair(side.axis).likeness is some(likeness) {
+      symmetry.give_partner(edit job.features, feature, likeness)
+    }
+  }
+
+  job
 }

@@ -21,6 +21,9 @@ pub spec fn is_fair(job: Job, side: Side, excuse: Excuse) -> Bool {
 // Returns none if the side has to be drawn.
 pub fn excuse_for(job: Job, side: Side) -> Excuse? {
   claim if result is some(excuse) { is_fair(job, side, excuse) }
+  claim if result is some(:twin(_)) {
+    side == side.axis.far() and has_features(job, side.opposite())
+  }
 
   if job.requested.has(side) or is_disputed(job, side) { return none }
   if not has_features(job, side) { return :plain }

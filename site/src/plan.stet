@@ -1,0 +1,109 @@
+// Turns a job into the figures to draw. The rules of the brief are the claims on `plan_for`,
+// together with those about numbers and parents that every FigureList keeps.
+import ./box { Corner, Plane, Side }
+import ./cuts { choose_cuts, marking_sides }
+import ./features { Feature }
+import ./figures { FigureList, Surface, View }
+import ./job { Job }
+import ./sides { Excuse, excuse_for, has_features, is_fair }
+
+pub data Omission { key side: Side, excuse: Excuse }
+
+pub data Plan { figures: FigureList, omissions: List<Omission> }
+
+pub fn plan_for(job: Job) -> Plan {
+  // Every feature is visible in at least one figure. A partner doesn't count as showing it.
+  claim every feature in job.features.all {
+    any figure in result.figures.all { figure.view.shows(feature) }
+  }
+
+  // Each side is either drawn or excused. A twin's features all have partners, which are drawn.
+  claim every side: Side {
+    result.figures.has(:outside(side)) != result.omissions.any(it => it.side == side)
+  }
+
+  claim every omission in result.omissions { is_fair(job, omission.side, omission.excuse) }
+  claim every omission in result.omissions {
+    if omission.excuse is :twin(_) { result.figures.has(:outside(omission.side.opposite())) }
+  }
+
+  needed = Side.all.filter(side => excuse_for(job, side) is none)
+  planes = choose_cuts(job.features.all, needed)
+  marking = marking_sides(planes, needed)
+  drawn = Side.all.filter(side => needed.has(side) or marking.has(side))
+
+  var figures = main_figures(corner_for(job, drawn), drawn, planes)
+  add_details(edit figures, job.features.all)
+  Plan { figures, omissions: omissions(job, drawn) }
+}
+
+// The perspective faces each twin that's left out, so that its features are on paper too. Twins are
+// opposites, so there's at most one on each axis, and one corner sees them all.
+fn corner_for(job: Job, drawn: [Side]) -> Corner {
+  Corner {
+    is_rear: is_unseen(job, drawn, :rear),
+    is_left: is_unseen(job, drawn, :left),
+    is_bottom: is_unseen(job, drawn, :bottom),
+  }
+}
+
+fn is_unseen(job: Job, drawn: [Side], side: Side) -> Bool {
+  has_features(job, side) and not drawn.has(side)
+}
+
+fn main_figures(corner: Corner, drawn: [Side], planes: [Plane]) -> FigureList {
+  proved require every plane in planes {
+    any side in drawn { plane.crosses(side) }
+  }
+
+  claim result.has(:perspective(corner))
+  claim every side: Side { result.has(:outside(side)) == drawn.has(side) }
+  claim every plane in planes { result.has(:cutaway(plane)) }
+
+  var figures = FigureList()
+  figures.add(:perspective(corner))
+  for side in drawn { figures.add(:outside(side)) }
+  for plane in planes { figures.add(:cutaway(plane)) }
+  figures
+}
+
+// Parts that move in the same view share a figure, and so do small parts in the same place.
+fn add_details(edit figures: FigureList, features: [Feature]) {
+  claim every view: View {
+    if view is :perspective(_) | :outside(_) | :cutaway(_) {
+      figures.has(view) == old figures.has(view)
+    }
+  }
+
+  for feature in features {
+    if feature.moves() and surface_with(figures, feature) is some(surface) {
+      figures.add(:moved(surface))
+    }
+  }
+
+  for feature in features {
+    if feature.is_small and surface_with(figures, feature) is some(surface) {
+      figures.add(:enlarged(surface, feature.place))
+    }
+  }
+}
+
+// The first surface that's drawn with this feature on it. There's none for a feature on a twin
+// that's left out, whose partner is enlarged or moved in its place.
+fn surface_with(figures: FigureList, feature: Feature) -> Surface? {
+  claim if result is some(surface) { figures.has(surface.view()) }
+
+  for figure in figures.all {
+    if not figure.view.shows(feature) { continue }
+    if figure.view is :outside(side) { return Surface.side(side) }
+    if figure.view is :cutaway(plane) { return Surface.cut(plane) }
+  }
+
+  none
+}
+
+fn omissions(job: Job, drawn: [Side]) -> List<Omission> {
+  Side.all
+    .filter(side => not drawn.has(side))
+    .filter_map(side => Omission { side, excuse: try excuse_for(job, side) })
+}

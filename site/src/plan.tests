@@ -1,0 +1,68 @@
+import ./box { Axis, Place }
+import ./helpers { Answers, inside, job_with, outside, small, turning }
+import ./symmetry { partner_place }
+
+fn views(job: Job) -> List<View> { plan_for(job).figures.all.map(figure => figure.view) }
+
+test "a bare box takes one perspective" {
+  expect views(Job()) == [:perspective(Corner {})]
+  expect plan_for(Job()).omissions.map(it => it.excuse) == List.filled(6, Excuse.plain)
+}
+
+test "the perspective turns to face a mirrored side that's left out" {
+  var job = job_with([outside("handle", :left), outside("handle", :right)])
+  job.width.likeness = :mirrored
+  expect views(job) == [:perspective(Corner { is_left: true }), :outside(:right)]
+}
+
+test "a plain side is drawn if a cut has nowhere else to be marked" {
+  job = job_with([inside("motor", 1, 1, 1)])
+  expect views(job)[1..] == [:outside(:right), :cutaway(Plane { axis: :depth, level: 1 })]
+  expect plan_for(job).omissions.map(it => it.side) == [:front, :rear, :left, :top, :bottom]
+}
+
+test "details share figures where they can" {
+  (pin, clip) = (outside("pin", :top, 0, 0), outside("clip", :top, 2, 2))
+  job = job_with([small(pin), small(turning(clip)), small(turning(outside("cam", :top, 0, 0)))])
+  top = Surface.side(:top)
+  expect views(job)[2..] == [:moved(top), :enlarged(top, pin.place), :enlarged(top, clip.place)]
+}
+
+// The feature that's drawn square on for this one: itself, or its partner if its side is left out.
+fn stand_in(plan: Plan, feature: Feature) -> Feature {
+  for omission in plan.omissions {
+    if feature.place.is_on(omission.side) and omission.excuse is :twin(likeness) {
+      return Feature { ..feature, place: partner_place(feature.place, likeness) else feature.place }
+    }
+  }
+
+  feature
+}
+
+test "each small part is enlarged, and each moving part is drawn moved" (answers: Answers) {
+  job = answers.job()
+  plan = plan_for(job)
+  for feature in job.features.all {
+    showing = plan.figures.showing(stand_in(plan, feature))
+    if feature.is_small { expect showing.any(figure => figure.view is :enlarged(_, _)) }
+    if feature.moves() { expect showing.any(figure => figure.view is :moved(_)) }
+  }
+}
+
+test "no figure is padding" (answers: Answers) {
+  job = answers.job()
+  figures = plan_for(job).figures.all
+  for figure in figures {
+    shown = job.features.all.filter(feature => figure.view.shows(feature))
+    expect match figure.view {
+      :perspective(_) => figure.number == 1
+      :outside(side) => not shown.is_empty()
+        or job.requested.has(side)
+        or sides.is_disputed(job, side)
+        or figures.any(other => other.parent == figure.number)
+      :cutaway(_) => not shown.is_empty()
+      :moved(_) => shown.any(feature => feature.moves())
+      :enlarged(_, _) => shown.any(feature => feature.is_small)
+    }
+  }
+}
