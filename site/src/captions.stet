@@ -1,0 +1,80 @@
+// Draft captions, in the style of a patent's "Brief Description of the Drawings".
+import ./box { Side }
+import ./figures { Figure, View }
+import ./job { Job }
+import ./plan { Omission, Plan }
+import ./wording { capitalized, listed_once, names, the }
+
+pub fn title(view: View) -> Text {
+  match view {
+    :perspective(_) => "Perspective"
+    :outside(side) => capitalized(side.label)
+    :cutaway(_) => "Cutaway"
+    :moved(_) => "Moved position"
+    :enlarged(_, _) => "Enlarged detail"
+  }
+}
+
+pub fn caption(job: Job, plan: Plan, figure: Figure) -> Text {
+  "FIG. {figure.number} is {description(job, plan, figure)}."
+}
+
+fn description(job: Job, plan: Plan, figure: Figure) -> Text {
+  object = if job.title.is_blank() { "the invention" } else { the(job.title.trim()) }
+  shown = job.features.all.filter(feature => figure.view.shows(feature))
+  number = figure.number
+
+  match figure.view {
+    :perspective(corner) => {
+      faced = [corner.side(:depth), corner.side(:height), corner.side(:width)]
+      "a {wording.listed(faced.map(side => "{side.label}"))} perspective view of {object}"
+    }
+    :outside(side) => {
+      kind = if side.axis == :height { "plan" } else { "elevation" }
+      "a {side.label} {kind} view of {object}{twin_clause(plan, side.opposite())}"
+    }
+    :cutaway(_) => "a sectional view taken along line {number}–{number} of {parent(figure)}, showing {names(shown)}"
+    :moved(_) => {
+      moves = shown.filter_map(feature => "{the(feature.name)} {(try feature.motion).moved}")
+      "a view similar to {parent(figure)}, with {listed_once(moves)}"
+    }
+    :enlarged(_, _) =>
+      "an enlarged view of area {number} of {parent(figure)}, showing {names(shown)}"
+  }
+}
+
+fn parent(figure: Figure) -> Text {
+  "FIG. {figure.parent else panic("a FigureList gives every cutaway and detail a parent")}"
+}
+
+fn twin_clause(plan: Plan, twin: Side) -> Text {
+  omission = plan.omissions.first_where(it => it.side == twin) else return ""
+  match omission.excuse {
+    :twin(:mirrored) => ", the {twin.label} being a mirror image thereof"
+    :twin(:identical) => ", the {twin.label} being identical thereto"
+    :plain => ""
+  }
+}
+
+pub fn reason(plan: Plan, omission: Omission) -> Text {
+  side = omission.side
+  :twin(likeness) = omission.excuse else return "The {side.label} carries no features."
+
+  twin = plan.figures.all.first_where(figure => figure.view == :outside(side.opposite()))
+    else panic("a side is only left out as a twin if its opposite is drawn")
+  relation = if likeness == :mirrored { "a mirror image of" } else { "identical to" }
+  "The {side.label} is {relation} the {side.opposite().label}, "
+    + "and each of its features has a partner in FIG. {twin.number}."
+}
+
+// The whole list as plain text, to paste into a quote or a draft application.
+pub fn as_text(job: Job, plan: Plan) -> Text {
+  var lines: List<Text> = ["BRIEF DESCRIPTION OF THE DRAWINGS", ""]
+  lines += plan.figures.all.map(figure => caption(job, plan, figure))
+  if not plan.omissions.is_empty() {
+    lines += ["", "VIEWS LEFT OUT", ""]
+    lines += plan.omissions.map(omission => reason(plan, omission))
+  }
+
+  "{lines.join("\n")}\n"
+}
