@@ -1,0 +1,19 @@
+ol, ul { list-style: none; margin: 0; padding: 0; }
+
+li {
+  display: flex;
+  align-items: center;
+  justify-content: space-between;
+  gap: 1rem;
+  margin: 0;
+  padding: 0.65rem 0;
+  border-bottom: 1px solid var(--border);
+  break-inside: avoid;
+}
+
+li button { flex: none; }
+p { margin: 0; overflow-wrap: anywhere; }
+.caption, .reason { font: 1.05rem/1.45 var(--font-heading); }
+.shown { color: var(--muted-foreground); font-size: 0.8rem; }
+.shown span { margin-inline-end: 0.6rem; }
+.shown b { color: var(--primary-text); }
