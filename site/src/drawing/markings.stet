@@ -1,0 +1,54 @@
+// What a parent figure shows of the figures that are taken from it: a section line for each
+// cutaway, and a circle round each area that's enlarged.
+import ../rules/figures { Figure, FigureList }
+import ../rules/job { Job }
+import ./glyphs { middle_on, room_on }
+import ./sheets
+import ./sketch { Sketch, arc }
+import ./space { Panel, Point, size_of }
+
+pub fn marked_sketch(job: Job, figures: FigureList, figure: Figure) -> Sketch {
+  size = size_of(job)
+  var sketch = sheets.sketch_of(job, figure.view)
+  for child in figures.all {
+    if child.parent != figure.number { continue }
+    if child.view is :cutaway(plane) and figure.view is :outside(side) {
+      mark_section(edit sketch, Panel(:side(side), size), Panel(:cut(plane), size), child.number)
+    }
+
+    if child.view is :enlarged(surface, place) {
+      panel = Panel(surface, size)
+      mark_area(edit sketch, panel, middle_on(panel, place), child.number)
+    }
+  }
+
+  sketch
+}
+
+// The arrows at the ends of the line point the way that the cutaway looks.
+fn mark_section(edit sketch: Sketch, side: Panel, cut: Panel, number: Int) {
+  sight = Point {}.plus(sketch.camera.flatten(cut.camera().outward()), times: -1.0)
+  along = Point(sight.y, sight.x)
+  reach = (along.x.abs() * side.width + along.y.abs() * side.height) * sketch.scale / 2.0 + 11.0
+  ends = [-reach, reach].map(far => sketch.on_paper(cut.middle).plus(along, times: far))
+
+  sketch.draw(:marking, ends)
+  for end in ends {
+    (neck, tip) = (end.plus(sight, times: 7.0), end.plus(sight, times: 12.0))
+    sketch.draw(:arrow, [
+      end,
+      tip,
+      neck.plus(along, times: 2.2),
+      neck.plus(along, times: -2.2),
+      tip,
+    ])
+    sketch.write(:marking, end.plus(sight, times: -8.0), number)
+  }
+}
+
+fn mark_area(edit sketch: Sketch, panel: Panel, middle: Point, number: Int) {
+  center = sketch.on_paper(panel.locate(middle))
+  radius = room_on(panel) * sketch.scale / 2.0
+  sketch.draw(:marking, arc(center, radius))
+  sketch.write(:marking, center.plus(Point(-0.7, 0.7), times: radius + 7.0), number)
+}

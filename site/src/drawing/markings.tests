@@ -1,0 +1,35 @@
+import ../rules/helpers { Answers, inside, job_with, outside }
+import ../rules/plan { plan_for }
+
+fn marks(sketch: Sketch) -> List<Text> {
+  sketch.labels.filter(label => label.ink == :marking).map(label => label.text)
+}
+
+test "each cutaway and enlargement is marked on its parent, and nowhere else" (answers: Answers) {
+  job = answers.job()
+  figures = plan_for(job).figures
+  for figure in figures.all {
+    found = marks(marked_sketch(job, figures, figure))
+    for child in figures.all {
+      wanted = match child.view {
+        :cutaway(_) if child.parent == figure.number => 2
+        :enlarged(_, _) if child.parent == figure.number => 1
+        else => 0
+      }
+
+      expect found.count(text => text == "{child.number}") == wanted
+    }
+  }
+}
+
+test "a low, level cut is a line across the lower third, with arrows that look down" {
+  job = job_with([outside("dial", :front), inside("cell", 0, 2, 0), inside("coil", 2, 2, 2)])
+  figures = plan_for(job).figures
+  strokes = marked_sketch(job, figures, figures.all[1]).strokes
+
+  // The front is 106 units square, and the line overshoots it by 11.
+  line = strokes.filter(it => it.ink == :marking).flat_map(it => it.points)
+  expect line.map(end => "{end.x.to_fixed(0)},{end.y.to_fixed(0)}") == ["-64,35", "64,35"]
+  expect strokes.filter(it => it.ink == :arrow).map(it => it.points[1].y.to_fixed(0))
+    == ["47", "47"]
+}
