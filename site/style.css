@@ -7,6 +7,8 @@
   --radius: 6px;
 }
 
+h2 { font-family: var(--font-heading); }
+
 .masthead {
   display: flex;
   flex-wrap: wrap;

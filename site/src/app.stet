@@ -1,5 +1,6 @@
 import icons { Icon }
 import site
+import ./board/board { Board }
 import ./results/figure_list { Captions, LeftOut }
 
 const config = site.Config { base: "./" }
@@ -11,6 +12,7 @@ view Page() {
     </header>
     <main>
       <div class="results">
+        <Board/>
         <Captions/>
         <LeftOut/>
       </div>

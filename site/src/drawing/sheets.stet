@@ -45,8 +45,8 @@ fn square_on(job: Job, surface: Surface) -> Sketch {
   scale = min(146.0 / panel.width, 106.0 / panel.height)
   var sketch = Sketch { camera: panel.camera(), scale }
   if surface is :cut(_) {
-    sketch.outline(panel, :wall)
-    sketch.outline(panel, :body, inset: 5.0 / scale)
+    sketch.outline(panel, :wall, inset: -4.0 / scale)
+    sketch.outline(panel, :body, inset: 2.0 / scale)
   } else {
     sketch.outline(panel, :body)
   }

@@ -2,7 +2,19 @@
 import ./space { Camera, Panel, Point, Vector }
 
 // The style sheet has a class for each of these.
-pub type Ink = body | wall | feature | phantom | marking | arrow | leader | numeral
+pub type Ink =
+  | body
+  | wall
+  | feature
+  | phantom
+  | marking
+  | arrow
+  | leader
+  | numeral
+  | behind
+  | plane
+  | lit
+  | side_name
 
 pub data Stroke { ink: Ink, points: List<Point> }
 pub data Label { ink: Ink, at: Point, text: Text }

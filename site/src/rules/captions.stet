@@ -56,6 +56,14 @@ fn twin_clause(plan: Plan, twin: Side) -> Text {
   }
 }
 
+pub fn short_reason(omission: Omission) -> Text {
+  match omission.excuse {
+    :plain => "Plain"
+    :twin(:mirrored) => "Mirrors {omission.side.opposite().name}"
+    :twin(:identical) => "Same as {omission.side.opposite().name}"
+  }
+}
+
 pub fn reason(plan: Plan, omission: Omission) -> Text {
   side = omission.side
   :twin(likeness) = omission.excuse else return "The {side.label} carries no features."

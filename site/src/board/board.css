@@ -1,0 +1,67 @@
+.board {
+  --blueprint: #173f70;
+  --rule: rgb(255 255 255 / 0.055);
+  display: grid;
+  grid-template-columns: repeat(4, minmax(0, 1fr));
+  gap: 0.75rem;
+  padding: 1rem;
+  border-radius: 10px;
+  color: #fff;
+  background:
+    linear-gradient(var(--rule) 1px, transparent 1px) 0 0 / 24px 24px,
+    linear-gradient(90deg, var(--rule) 1px, transparent 1px) 0 0 / 24px 24px,
+    var(--blueprint);
+}
+
+/* The tiles fill the cells around this one, in the order of their numbers. */
+.middle {
+  --paper: #21518b;
+  --ink: #fff;
+  --marker: #ffc46b;
+  --pen: 0.6;
+  grid-area: 2 / 2 / span 2 / span 2;
+  display: grid;
+  place-content: center stretch;
+  justify-items: center;
+  text-align: center;
+}
+
+.middle svg { width: 100%; height: max(16rem, 31vh); overflow: visible; }
+.middle h2 { margin: 0; color: inherit; font-size: 1.9rem; line-height: 1.1; }
+
+.tile {
+  --paper: #fdfbf5;
+  --ink: #1f2328;
+  --marker: #b5391b;
+  display: grid;
+  align-content: space-between;
+  justify-content: stretch;
+  grid-template-columns: minmax(0, 1fr);
+  gap: 0;
+  padding: 0.25rem 0.25rem 0.4rem;
+  border: 1px solid transparent;
+  border-radius: 3px;
+  background: var(--paper);
+  color: var(--ink);
+  box-shadow: 0 2px 6px rgb(0 0 0 / 0.3);
+}
+
+.tile svg { width: 100%; height: auto; max-height: max(9rem, 16.5vh); }
+.legend { font-size: 0.8rem; line-height: 1.25; text-align: center; white-space: normal; }
+.legend b { margin-inline-end: 0.2rem; font-family: var(--font-heading); font-size: 0.95rem; }
+.legend span { display: inline-block; }
+
+.tile.left-out {
+  --paper: var(--blueprint);
+  --ink: #b3c9e6;
+  border: 1px dashed #7497c4;
+  background: none;
+  box-shadow: none;
+}
+
+.left-out svg { opacity: 0.6; }
+
+@media screen and (max-width: 640px) {
+  .board { grid-template-columns: repeat(2, minmax(0, 1fr)); gap: 0.5rem; padding: 0.75rem; }
+  .middle { grid-area: 1 / 1 / auto / span 2; }
+}
