@@ -26,7 +26,6 @@
   text-align: center;
 }
 
-.middle svg { width: 100%; height: max(16rem, 31vh); overflow: visible; }
 .middle h2 { margin: 0; color: inherit; font-size: 1.9rem; line-height: 1.1; }
 
 .tile {
@@ -46,6 +45,8 @@
   box-shadow: 0 2px 6px rgb(0 0 0 / 0.3);
 }
 
+.tile:hover, .tile:focus-visible { outline: 2px solid #fff; outline-offset: 2px; }
+.tile[aria-pressed="true"] { outline: 3px solid #ffc46b; outline-offset: 2px; }
 .tile svg { width: 100%; height: auto; max-height: max(9rem, 16.5vh); }
 .legend { font-size: 0.8rem; line-height: 1.25; text-align: center; white-space: normal; }
 .legend b { margin-inline-end: 0.2rem; font-family: var(--font-heading); font-size: 0.95rem; }

@@ -1,23 +1,20 @@
 // The figures and the views that were left out, laid out around the box.
 import ../desk
 import ../drawing/markings { marked_sketch }
-import ../drawing/model { model_sketch }
 import ../drawing/sheets { sketch_of }
 import ../drawing/sketch { Sketch }
-import ../drawing/space { Camera }
-import ../rules/box { Corner }
 import ../rules/captions
 import ../rules/figures { View }
+import ./box_view { TurningBox }
 import ./lines { Hatching, Lines }
+import ./turntable
 
 pub view Board() {
   <section class="board" aria-label="The views around the box">
     <Hatching/>
     <div class="middle">
       <h2 aria-live="polite">{desk.plan.figures.all.size.with_noun("figure", "figures")}</h2>
-      <svg viewBox="-85 -75 170 150" role="img" aria-label="The box">
-        <Lines sketch={model_sketch(desk.job, desk.plan.figures, Camera.at(Corner {}), none)}/>
-      </svg>
+      <TurningBox/>
     </div>
     for figure in desk.plan.figures.all {
       <Tile
@@ -39,8 +36,13 @@ pub view Board() {
 }
 
 view Tile(subject: View, heading: Str, note: Str, sketch: Sketch) {
-  <div class="plain tile" class.left-out={not desk.plan.figures.has(subject)}>
+  <button
+    class="plain tile"
+    class.left-out={not desk.plan.figures.has(subject)}
+    aria-pressed={turntable.picked == subject}
+    on.click={turntable.toggle(subject)}
+  >
     <svg viewBox="-100 -75 200 150" aria-hidden="true"><Lines sketch={sketch}/></svg>
     <span class="legend"><b>{heading}</b>" "<span>{note}</span></span>
-  </div>
+  </button>
 }

@@ -1,4 +1,4 @@
-import test_tabs { css, open_tab }
+import test_tabs { css, open_tab, role, wait }
 
 with test_tabs
 
@@ -25,4 +25,30 @@ test "the sketches carry their numerals, the section line and the enlarged area"
   expect tab.texts(css(".tile:not(.left-out) text")).join(" ") == by_figure.join(" ")
   expect tab.count(css(".middle .ink-plane")) == 1
   expect tab.count(css(".middle .ink-phantom")) == 3
+}
+
+test "picking a view turns the box to it and explains it, until it's picked again" {
+  tab = open_tab("/")
+  tab.click("No rear view Plain")
+  wait(100ms)
+  tab.click("No bottom view Plain")
+  wait(1s)
+  expect tab.texts(css(".ink-side_name")) == ["front", "right", "bottom"]
+  expect tab.texts(css(".explanation")) == ["The bottom carries no features."]
+  expect tab.count(css(".ink-lit")) == 1
+
+  tab.click("No bottom view Plain")
+  wait(1s)
+  expect tab.texts(css(".ink-side_name")) == ["front", "right", "top"]
+  expect tab.count(css(".ink-lit")) == 0
+}
+
+test "the box turns while it's dragged, and not afterward" {
+  tab = open_tab("/")
+  tab.point_at(role(:img, "The box"), -50, 0)
+  tab.pointer_down()
+  tab.point_at(role(:img, "The box"), 50, 0)
+  tab.pointer_up()
+  tab.point_at(role(:img, "The box"), -50, 0)
+  expect tab.texts(css(".ink-side_name")) == ["front", "left", "top"]
 }

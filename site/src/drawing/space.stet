@@ -1,6 +1,6 @@
 // The box in three dimensions, and how it's flattened onto paper.
 import ../rules/box { Cell, Corner, Side, Third }
-import ../rules/figures { Surface, View }
+import ../rules/figures { Surface }
 import ../rules/job { Job }
 
 // Measured from the middle of the box, toward its right, its top and its front.
@@ -45,6 +45,13 @@ pub fn Camera.at(corner: Corner) -> Camera {
   }
 }
 
+// A share of the way to the target, going the shorter way round.
+pub fn Camera.toward(self, target: Camera, share: F64) -> Camera {
+  turn = target.yaw - @yaw
+  shortest = turn - 360.0 * (turn / 360.0).round()
+  Camera { yaw: @yaw + shortest * share, pitch: @pitch + (target.pitch - @pitch) * share }
+}
+
 pub fn Camera.right(self) -> Vector { Vector { x: radians(@yaw).cos(), z: -radians(@yaw).sin() } }
 
 pub fn Camera.down(self) -> Vector { Camera { ..self, pitch: @pitch - 90.0 }.outward() }
@@ -78,15 +85,11 @@ pub fn middle_of(cell: Cell, size: Vector) -> Vector {
   }
 }
 
-// A side or a cut, as a rectangle in space. A cut is seen from the near side of its axis.
+// A side or a cut, as a rectangle in space.
 pub data Panel { seen_from: Side, middle: Vector, width: F64, height: F64 }
 
 pub fn Panel.new(surface: Surface, size: Vector) -> Panel {
-  seen_from = match surface {
-    :side(side) => side
-    :cut(plane) => plane.axis.near()
-  }
-
+  seen_from = surface.seen_from()
   camera = Camera.facing(seen_from)
   outward = camera.outward()
   distance = match surface {

@@ -26,3 +26,5 @@ test "the upper left corner of the right side is at the top of the front" {
   corner = Panel(:side(:right), size).locate(Point(-6.0, -4.5))
   expect is_near(corner.x, 3.0) and is_near(corner.y, 4.5) and is_near(corner.z, 6.0)
 }
+
+expect Camera { yaw: 170.0 }.toward(Camera { yaw: -170.0 }, 0.5).yaw == 180.0

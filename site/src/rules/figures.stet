@@ -23,10 +23,27 @@ pub fn Surface.view(self) -> View {
   }
 }
 
+// A cut is seen from the near side of its axis.
+pub fn Surface.seen_from(self) -> Side {
+  match self {
+    :side(side) => side
+    :cut(plane) => plane.axis.near()
+  }
+}
+
 pub fn Surface.has(self, feature: Feature) -> Bool {
   match self {
     :side(side) => feature.place.is_on(side)
     :cut(plane) => cuts.exposes(plane, feature)
+  }
+}
+
+pub fn View.surface(self) -> Surface? {
+  match self {
+    :perspective(_) => none
+    :outside(side) => Surface.side(side)
+    :cutaway(plane) => Surface.cut(plane)
+    :moved(surface) | :enlarged(surface, _) => surface
   }
 }
 
