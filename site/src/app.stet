@@ -1,6 +1,7 @@
 import icons { Icon }
 import site
 import ./board/board { Board }
+import ./interview/interview { Interview }
 import ./results/figure_list { Captions, LeftOut }
 
 const config = site.Config { base: "./" }
@@ -11,6 +12,7 @@ view Page() {
       <h1><Icon name={icons.box}/>"Which Views to Draw"</h1>
     </header>
     <main>
+      <Interview/>
       <div class="results">
         <Board/>
         <Captions/>

@@ -4,6 +4,8 @@ import json { Json }
 
 pub type Third = Int where 0 <= it <= 2
 
+pub const thirds: List<Third> = [0, 1, 2]
+
 // The cases are in the order that figures are numbered.
 pub table Side | label: Str   | axis: Axis {
   front        | "front"      | :depth
@@ -37,6 +39,8 @@ pub fn Side.opposite(self) -> Side {
 
 // A ninth of a side, counted from the upper left by someone who is facing that side.
 pub data Spot { column: Third, row: Third }
+
+pub const all_spots: List<Spot> = thirds.flat_map(row => thirds.map(column => Spot { column, row }))
 
 // One of the box's 27 blocks, counted from its left, its top and its front.
 pub data Cell { across: Third, down: Third, back: Third }

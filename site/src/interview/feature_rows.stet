@@ -1,0 +1,70 @@
+// A list of features that can be changed or removed, with a form below it for adding another.
+import icons { Icon }
+import ../desk
+import ../rules/features { Feature }
+import ../rules/wording { place_name }
+import ./feature_form { FeatureForm }
+
+pub view FeatureRows(listed: [Feature], empty: Str, edit draft: Feature) {
+  fn add(feature: Feature) {
+    desk.change(job => job.features.add(feature))
+    @draft = Feature { name: "", place: feature.place }
+  }
+
+  if listed.is_empty() {
+    <p class="muted">{empty}</p>
+  } else {
+    <ul class="features" tabindex="-1">
+      // A row starts over if its feature changes, so an open form can't save an outdated copy.
+      for feature in listed { <Row key={feature} feature={feature}/> }
+    </ul>
+  }
+  <FeatureForm draft={edit @draft} label="New feature" on.save={add(value)}>
+    <button class="primary"><Icon name={icons.plus}/>"Add"</button>
+  </FeatureForm>
+}
+
+view Row(feature: Feature) {
+  var is_editing = false
+  var draft = feature
+
+  fn save(changed: Feature) {
+    @is_editing = false
+    desk.change(job => job.features.update(changed))
+  }
+
+  <li>
+    if @is_editing {
+      <FeatureForm draft={edit @draft} label="Name" has_focus={true} on.save={save(value)}>
+        <button type="button" on.click={(@is_editing, @draft) = (false, feature)}>"Cancel"</button>
+        <button class="primary">"Save"</button>
+      </FeatureForm>
+    } else {
+      <Summary feature={feature}/>
+      <button
+        class="ghost icon small"
+        aria-label="Change {feature.name} {feature.numeral}"
+        on.click={@is_editing = true}
+      >
+        <Icon name={icons.pencil}/>
+      </button>
+      <button
+        class="ghost icon small"
+        aria-label="Remove {feature.name} {feature.numeral}"
+        on.click={desk.change(job => job.features.remove(feature.numeral))}
+      >
+        <Icon name={icons.trash_2}/>
+      </button>
+    }
+  </li>
+}
+
+pub view Summary(feature: Feature) {
+  <b class="numeral">"{feature.numeral}"</b>
+  <div class="summary">
+    "{feature.name} "
+    <small>
+      {place_name(feature.place)} if feature.is_small { ", tiny" }
+    </small>
+  </div>
+}

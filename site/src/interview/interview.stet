@@ -1,0 +1,56 @@
+// The questions, one step at a time.
+import icons { Icon }
+import widgets/tabs
+import ./feature_steps { InsideStep, SidesStep }
+
+pub table Step | label: Str | question: Str {
+  sides        | "Sides"    | "Which sides carry features?"
+  inside       | "Inside"   | "What's hidden inside?"
+}
+
+table hint(step: Step) -> Str {
+  :sides  => "Go round the box, and add what has to be seen."
+  :inside => "Parts that lie in one plane can share a cutaway."
+}
+
+var current = Step.sides
+
+pub view Interview() {
+  <section class="interview" id="interview" aria-label="Interview">
+    <tabs.Tabs
+      id="steps"
+      aria-label="Steps"
+      items={Step.all}
+      selected={@current}
+      on.select={@current = value}
+    >
+      view label(step) { {step.label} }
+    </tabs.Tabs>
+    <tabs.Panel id="steps" class="step">
+      <hgroup><h2>{@current.question}</h2><p>{hint(@current)}</p></hgroup>
+      match @current {
+        :sides => <SidesStep/>
+        :inside => <InsideStep/>
+      }
+    </tabs.Panel>
+    <footer>
+      if Step.all.get(Int(@current) - 1) is some(previous) {
+        <button class="ghost" on.click={go_to(previous)}>
+          <Icon name={icons.arrow_left}/>"Back"
+        </button>
+      }
+      if Step.all.get(Int(@current) + 1) is some(next) {
+        <button class="end" on.click={go_to(next)}>"Next"<Icon name={icons.arrow_right}/></button>
+      } else {
+        <button class="primary end" on.click={Window.scroll_to("captions-title")}>
+          "See the figure list"
+        </button>
+      }
+    </footer>
+  </section>
+}
+
+pub fn go_to(step: Step) {
+  @current = step
+  Window.focus_match("#interview [role=tab]", Int(step))
+}
