@@ -23,6 +23,8 @@ h2 { font-family: var(--font-heading); }
 
 .results { display: grid; grid-template-columns: minmax(0, 1fr); gap: 2.25rem; padding: 1rem 1.5rem 3rem; }
 
+.results > .alert { margin-bottom: -1.5rem; }
+
 .results > section > header {
   display: flex;
   flex-wrap: wrap;

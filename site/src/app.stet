@@ -2,6 +2,7 @@ import icons { Icon }
 import site
 import ./board/board { Board }
 import ./interview/interview { Interview }
+import ./results/disputes { Disputes }
 import ./results/figure_list { Captions, LeftOut }
 
 const config = site.Config { base: "./" }
@@ -14,6 +15,7 @@ view Page() {
     <main>
       <Interview/>
       <div class="results">
+        <Disputes/>
         <Board/>
         <Captions/>
         <LeftOut/>

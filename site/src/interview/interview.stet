@@ -2,15 +2,21 @@
 import icons { Icon }
 import widgets/tabs
 import ./feature_steps { InsideStep, SidesStep }
+import ./matches_step { MatchesStep }
+import ./motion_step { MotionStep }
 
 pub table Step | label: Str | question: Str {
   sides        | "Sides"    | "Which sides carry features?"
+  matches      | "Matches"  | "Which sides match?"
   inside       | "Inside"   | "What's hidden inside?"
+  motion       | "Motion"   | "What moves?"
 }
 
 table hint(step: Step) -> Str {
-  :sides  => "Go round the box, and add what has to be seen."
-  :inside => "Parts that lie in one plane can share a cutaway."
+  :sides   => "Go round the box, and add what has to be seen."
+  :matches => "Mirror images are like a pair of gloves. Identical sides look the same as you face each."
+  :inside  => "Parts that lie in one plane can share a cutaway."
+  :motion  => "A view is drawn again, with its moving parts in their other position."
 }
 
 var current = Step.sides
@@ -30,7 +36,9 @@ pub view Interview() {
       <hgroup><h2>{@current.question}</h2><p>{hint(@current)}</p></hgroup>
       match @current {
         :sides => <SidesStep/>
+        :matches => <MatchesStep/>
         :inside => <InsideStep/>
+        :motion => <MotionStep/>
       }
     </tabs.Panel>
     <footer>

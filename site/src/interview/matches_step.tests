@@ -1,0 +1,46 @@
+import test_tabs { css, open_tab }
+
+with test_tabs
+
+const dispute = "The right and left sides are said to be mirror images, "
+  + "but their features don't match, so both are drawn. See why"
+
+test "a stray feature brings back a mirrored side, until it's given a partner" {
+  tab = open_tab("/")
+  tab.click("Sides")
+  tab.click("Left")
+  tab.type("New feature", "socket")
+  tab.click("left side, lower left")
+  tab.click("Add")
+  expect tab.is_visible("FIG. 4 Left side")
+  expect tab.texts(css(".alert")) == [dispute]
+
+  tab.click("See why")
+  expect tab.texts(css(".stray p"))
+    == ["No partner for the socket 28 on the right side, lower right."]
+  tab.click("Add a partner for 28")
+  expect tab.is_visible("Every feature has a partner.") and tab.count(css(".alert")) == 0
+  expect tab.is_visible("No left side view Mirrors right")
+}
+
+test "mirrored sides aren't identical, and different sides are both drawn" {
+  tab = open_tab("/")
+  tab.click("Matches")
+  tab.click("The right and left sides are identical")
+  expect tab.texts(css(".stray button")) == ["Make 18 match 16", "Make 16 match 18"]
+  tab.click("Make 18 match 16")
+  expect tab.is_visible("No left side view Same as right")
+  tab.click("The right and left sides are different")
+  expect tab.is_visible("FIG. 4 Left side") and tab.count(css(".alert")) == 0
+}
+
+test "a part that moves doesn't match one that stays put" {
+  tab = open_tab("/")
+  tab.click("Motion")
+  tab.type("How vent 18 moves", "Swings open")
+  expect tab.texts(css(".alert")) == [dispute]
+  tab.type("How vent 16 moves", "Swings open")
+  tab.type("How shavings drawer 14 moves", "Stays put")
+  expect tab.texts(css(".caption"))[5] == "FIG. 6 is a view similar to FIG. 3, with the vent open."
+  expect tab.is_visible("7 figures")
+}
