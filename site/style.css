@@ -20,6 +20,7 @@ h2 { font-family: var(--font-heading); }
 
 .masthead h1 { display: flex; align-items: center; gap: 0.5rem; margin: 0; font-size: 1.3rem; }
 .masthead h1 svg { color: var(--primary-text); }
+.toolbar { --gap: 0.25rem; margin-inline-start: auto; }
 
 .results { display: grid; grid-template-columns: minmax(0, 1fr); gap: 2.25rem; padding: 1rem 1.5rem 3rem; }
 

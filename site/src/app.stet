@@ -1,16 +1,37 @@
 import icons { Icon }
 import site
+import widgets/shortcuts { Command }
+import widgets/tooltips
 import ./board/board { Board }
+import ./desk
 import ./interview/interview { Interview }
 import ./results/disputes { Disputes }
 import ./results/figure_list { Captions, LeftOut }
+import ./toolbar { Toolbar }
 
 const config = site.Config { base: "./" }
 
+type Shortcut = undo | redo
+
+const commands = [
+  Command { id: Shortcut.undo, label: "Undo", keys: "mod+z" },
+  Command { id: Shortcut.redo, label: "Redo", keys: "mod+shift+z" },
+]
+
+fn run(shortcut: Shortcut) {
+  match shortcut {
+    :undo => desk.step_back()
+    :redo => desk.step_forward()
+  }
+}
+
 view Page() {
-  <div class="page">
+  var listener = shortcuts.Listener()
+
+  <div class="page" on.keydown={if @listener.press(event, commands) is some(id) { run(id) }}>
     <header class="masthead">
       <h1><Icon name={icons.box}/>"Which Views to Draw"</h1>
+      <Toolbar/>
     </header>
     <main>
       <Interview/>
@@ -21,5 +42,6 @@ view Page() {
         <LeftOut/>
       </div>
     </main>
+    <tooltips.Tooltips/>
   </div>
 }

@@ -1,13 +1,54 @@
-// The job that's open, and the plan that follows from it.
+// The job that's open, with its history, and the plan that follows from it.
+import storage
+import extra/undo { History }
 import ./rules/box { Side }
 import ./rules/examples
 import ./rules/job { Job }
 import ./rules/plan { plan_for }
 
-pub var job = examples.sharpener()
-pub live plan = plan_for(@job)
+var history = History<Job>.new()
+var last_field: Text? = none
 
-pub fn change(make_change: fn(edit Job)) { make_change(edit @job) }
+live saved =
+  storage.slot("job", examples.sharpener(), area: :unsent, on.outside_change: forget_history())
+
+pub live job = @saved.value
+pub live plan = plan_for(@job)
+pub live can_undo = @history.can_undo()
+pub live can_redo = @history.can_redo()
+
+// A run of changes to the same `field`, such as the letters of a title, is undone as one step.
+pub fn change(make_change: fn(edit Job), field: Text? = none) {
+  @saved.read_again()
+  var changed = copy @job
+  make_change(edit changed)
+  if changed == @job { return }
+
+  if field is none or field != @last_field { @history.record(@job) }
+  @last_field = field
+  @saved.set(changed)
+}
+
+pub fn step_back() {
+  var earlier = copy @job
+  if @history.undo(edit earlier) { restore(earlier) }
+}
+
+pub fn step_forward() {
+  var later = copy @job
+  if @history.redo(edit later) { restore(later) }
+}
+
+fn restore(version: Job) {
+  @last_field = none
+  @saved.set(version)
+}
+
+// Once another tab has changed the job, an undo here would erase that tab's work.
+fn forget_history() {
+  @history.clear()
+  @last_field = none
+}
 
 pub fn set_requested(side: Side, is_requested: Bool) {
   change(it => {

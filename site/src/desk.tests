@@ -1,0 +1,36 @@
+import test_tabs { css, open_tab, wait }
+
+with test_tabs
+
+test "the job is still there after a reload" {
+  tab = open_tab("/")
+  tab.click("Draw anyway: rear")
+  captions = tab.texts(css(".caption"))
+  tab.reload()
+  expect tab.texts(css(".caption")) == captions and captions.size == 8
+}
+
+test "a removal can be undone and redone, by button or by key" {
+  tab = open_tab("/")
+  expect tab.is_disabled("Undo")
+  tab.click("Inside")
+  tab.click("Remove stop switch 24")
+  tab.click("Undo")
+  expect tab.is_visible("7 figures")
+  tab.click("Redo")
+  expect tab.is_visible("6 figures")
+  tab.press("ctrl+z")
+  expect tab.is_visible("7 figures")
+}
+
+test "two tabs share the job, and neither undoes or overwrites the other's work" {
+  (first, second) = (open_tab("/"), open_tab("/"))
+  first.click("Draw anyway: rear")
+  first.click("Inside")
+  first.click("Change motor 26")
+  second.click("Motion")
+  second.type("How motor 26 moves", "Turns")
+  wait(1s)
+  expect first.is_visible("9 figures") and second.is_visible("9 figures")
+  expect first.is_disabled("Undo") and first.is_visible("Change motor 26")
+}
