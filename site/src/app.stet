@@ -1,6 +1,8 @@
 import icons { Icon }
 import site
+import widgets/dialog
 import widgets/shortcuts { Command }
+import widgets/toasts
 import widgets/tooltips
 import ./board/board { Board }
 import ./desk
@@ -42,6 +44,8 @@ view Page() {
         <LeftOut/>
       </div>
     </main>
+    <dialog.ConfirmDialog/>
+    <toasts.ToastList/>
     <tooltips.Tooltips/>
   </div>
 }

@@ -1,6 +1,8 @@
 // The buttons that act on the job as a whole.
 import icons { Icon }
+import uploads
 import ./desk
+import ./switching
 
 pub view Toolbar() {
   <div class="row toolbar">
@@ -21,6 +23,20 @@ pub view Toolbar() {
       on.click={desk.step_forward()}
     >
       <Icon name={icons.redo_2}/>
+    </button>
+    <button class="ghost" on.click={switching.start_blank()}>
+      <Icon name={icons.file_plus}/>"New"
+    </button>
+    <uploads.FileButton
+      class="ghost"
+      accept=".json"
+      multiple={false}
+      on.files={for file in value { switching.open_file(file) }}
+    >
+      <Icon name={icons.folder_open}/>"Open"
+    </uploads.FileButton>
+    <button class="ghost" on.click={switching.save_file()}>
+      <Icon name={icons.download}/>"Save file"
     </button>
   </div>
 }

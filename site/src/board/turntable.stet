@@ -24,7 +24,10 @@ pub fn pick(subject: View) {
 }
 
 pub fn toggle(subject: View) {
-  if @picked != subject { return pick(subject) }
+  if @picked == subject { let_go() } else { pick(subject) }
+}
+
+pub fn let_go() {
   @wanted = none
   turn_to(Camera.at(Corner {}))
 }

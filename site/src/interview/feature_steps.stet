@@ -6,12 +6,19 @@ import ../rules/features { Feature }
 import ../rules/wording { capitalized }
 import ./feature_rows { FeatureRows }
 
-const center = Spot { column: 1, row: 1 }
+const blank_outside = Feature { name: "", place: :outside(:front, Spot { column: 1, row: 1 }) }
+const blank_inside = Feature { name: "", place: :inside(Cell { across: 1, down: 1, back: 1 }) }
 
 // These are kept here, so that a half-filled form is still there after a look at another step.
 var side = Side.front
-var outside_draft = Feature { name: "", place: :outside(:front, center) }
-var inside_draft = Feature { name: "", place: :inside(Cell { across: 1, down: 1, back: 1 }) }
+var outside_draft = blank_outside
+var inside_draft = blank_inside
+
+pub fn clear_drafts() {
+  @side = :front
+  @outside_draft = blank_outside
+  @inside_draft = blank_inside
+}
 
 fn go_to_side(next: Side) {
   @side = next

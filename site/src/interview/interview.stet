@@ -1,11 +1,14 @@
 // The questions, one step at a time.
 import icons { Icon }
 import widgets/tabs
+import ../board/turntable
 import ./feature_steps { InsideStep, SidesStep }
 import ./matches_step { MatchesStep }
 import ./motion_step { MotionStep }
+import ./object_step { ObjectStep }
 
 pub table Step | label: Str | question: Str {
+  object       | "Object"   | "What are you drawing?"
   sides        | "Sides"    | "Which sides carry features?"
   matches      | "Matches"  | "Which sides match?"
   inside       | "Inside"   | "What's hidden inside?"
@@ -13,13 +16,14 @@ pub table Step | label: Str | question: Str {
 }
 
 table hint(step: Step) -> Str {
+  :object  => "Answer five questions, and see how many patent figures it will take."
   :sides   => "Go round the box, and add what has to be seen."
   :matches => "Mirror images are like a pair of gloves. Identical sides look the same as you face each."
   :inside  => "Parts that lie in one plane can share a cutaway."
   :motion  => "A view is drawn again, with its moving parts in their other position."
 }
 
-var current = Step.sides
+var current = Step.object
 
 pub view Interview() {
   <section class="interview" id="interview" aria-label="Interview">
@@ -35,6 +39,7 @@ pub view Interview() {
     <tabs.Panel id="steps" class="step">
       <hgroup><h2>{@current.question}</h2><p>{hint(@current)}</p></hgroup>
       match @current {
+        :object => <ObjectStep/>
         :sides => <SidesStep/>
         :matches => <MatchesStep/>
         :inside => <InsideStep/>
@@ -61,4 +66,11 @@ pub view Interview() {
 pub fn go_to(step: Step) {
   @current = step
   Window.focus_match("#interview [role=tab]", Int(step))
+}
+
+// Nothing that was half done for the last job is carried into the next.
+pub fn start_over() {
+  @current = :object
+  feature_steps.clear_drafts()
+  turntable.let_go()
 }

@@ -1,0 +1,52 @@
+// Putting one job away and taking up another.
+import browser
+import json
+import widgets/dialog
+import widgets/toasts
+import ./desk
+import ./interview/interview
+import ./rules/examples
+import ./rules/job { Job }
+
+pub action start_blank() {
+  skip if running
+
+  if await switch_to(Job()) { Window.focus("title") }
+}
+
+pub action open_example(example: Job) {
+  skip if running
+
+  _ = await switch_to(example)
+}
+
+pub action open_file(file: File) {
+  queue if running
+
+  text = await Files.read_text(file)
+  if text is some(written) and json.try_decode<Job>(written) is some(opened) {
+    _ = await switch_to(opened)
+  } else {
+    toasts.show("That isn't a job that was saved from this page.", kind: :error)
+  }
+}
+
+pub fn save_file() {
+  name = if desk.job.title.is_blank() { "job" } else { desk.job.title.trim() }
+  Files.download(File([json.encode(desk.job)], "{name}.views.json"))
+}
+
+// The browser keeps only one job, so this asks before it replaces someone's own work.
+fn switch_to(next: Job) -> Bool {
+  is_own_work = desk.job != Job() and not examples.all().has(desk.job)
+  if is_own_work {
+    detail = "To keep it, save it to a file first. Undo can bring it back until you leave the page."
+    if not await dialog.confirm("Replace this job?", detail: detail, accept: "Replace") {
+      return false
+    }
+  }
+
+  desk.change(it => it = next)
+  interview.start_over()
+  true
+}

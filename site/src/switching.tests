@@ -1,0 +1,55 @@
+import test_tabs { css, open_tab }
+
+with test_tabs
+
+test "a new job is a bare box, whose name goes into the caption" {
+  tab = open_tab("/")
+  tab.click("Start your own job")
+  expect tab.is_focused(css("#title"))
+  tab.type(css("#title"), "stool")
+  expect tab.texts(css(".caption"))
+    == ["FIG. 1 is a front, top and right side perspective view of the stool."]
+  expect tab.count(css(".reason")) == 6
+}
+
+test "someone's own work is only replaced if they agree, and Undo brings it back" {
+  tab = open_tab("/")
+  tab.type(css("#title"), "stool")
+  tab.click("Padlock")
+  tab.click("Cancel")
+  expect tab.value(css("#title")) == "stool"
+  tab.click("Padlock")
+  tab.click("Replace")
+  expect tab.value(css("#title")) == "padlock"
+  tab.click("Undo")
+  expect tab.value(css("#title")) == "stool"
+}
+
+test "a slider reshapes the box, and its moves are undone together" {
+  tab = open_tab("/")
+  front = css(".tile:nth-of-type(2) .ink-body")
+  tab.type("Width", "6")
+  tab.type("Width", "4")
+  expect tab.attribute(front, "points") == "-26.5,-53.0 26.5,-53.0 26.5,53.0 -26.5,53.0 -26.5,-53.0"
+  tab.click("Undo")
+  expect tab.value("Width") == "7" and tab.is_disabled("Undo")
+}
+
+test "a saved file opens as the same job" {
+  tab = open_tab("/")
+  tab.click("Instant camera")
+  captions = tab.texts(css(".caption"))
+  tab.click("Save file")
+  tab.add_file("camera.json", "application/json", tab.downloads()[0].body)
+  tab.click("New")
+  tab.type(css("input[type=file]"), "camera.json")
+  expect tab.texts(css(".caption")) == captions
+}
+
+test "a file that isn't a job changes nothing" {
+  tab = open_tab("/")
+  tab.add_file("other.json", "application/json", each("\{}", "", `{"title":"x"}`).bytes)
+  tab.type(css("input[type=file]"), "other.json")
+  expect tab.is_visible("That isn't a job that was saved from this page.")
+  expect tab.is_visible("7 figures")
+}
