@@ -7,6 +7,7 @@ import widgets/tooltips
 import ./board/board { Board }
 import ./desk
 import ./interview/interview { Interview }
+import ./results/coverage { Coverage }
 import ./results/disputes { Disputes }
 import ./results/figure_list { Captions, LeftOut }
 import ./toolbar { Toolbar }
@@ -42,6 +43,7 @@ view Page() {
         <Board/>
         <Captions/>
         <LeftOut/>
+        <Coverage/>
       </div>
     </main>
     <dialog.ConfirmDialog/>
