@@ -9,6 +9,7 @@ import ./desk
 import ./interview/interview { Interview }
 import ./results/coverage { Coverage }
 import ./results/disputes { Disputes }
+import ./results/estimate { Estimate }
 import ./results/figure_list { Captions, LeftOut }
 import ./toolbar { Toolbar }
 
@@ -44,6 +45,7 @@ view Page() {
         <Captions/>
         <LeftOut/>
         <Coverage/>
+        <Estimate/>
       </div>
     </main>
     <dialog.ConfirmDialog/>

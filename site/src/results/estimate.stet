@@ -1,0 +1,41 @@
+// The price of the job. Rates belong to the illustrator, so they're kept apart from any one job.
+import locale
+import storage
+import ../desk
+import ../rules/quote { Kind, Money, Rate, Rates, count_of, subtotal, total }
+
+live rates = storage.slot("rates", Rates {})
+
+fn set_rate(kind: Kind, rate: Rate) { @rates.change(it => it.per(kind) = rate) }
+
+fn shown(amount: Money) -> Text { locale.number(amount, decimals: 2) }
+
+pub view Estimate() {
+  <section aria-labelledby="estimate-title">
+    <header>
+      <h2 id="estimate-title">"Estimate"</h2>
+      <b class="total">{shown(total(desk.plan.figures, @rates.value))}</b>
+    </header>
+    <div class="kinds">
+      for kind in Kind.all {
+        <div class="kind">
+          <b class="count">{count_of(desk.plan.figures, kind).with_noun(kind.one, kind.many)}</b>
+          <span>
+            "at "
+            <input
+              aria-label="Price per {kind.one}"
+              inputmode="decimal"
+              value={@rates.value.per(kind)}
+              on.change={set_rate(kind, value)}
+            />
+            " each"
+          </span>
+          <span class="subtotal">{shown(subtotal(desk.plan.figures, @rates.value, kind))}</span>
+        </div>
+      }
+    </div>
+    <p class="muted screen-only">
+      "Put in your own rates, in any currency. They're kept from job to job."
+    </p>
+  </section>
+}

@@ -1,0 +1,24 @@
+import test_tabs { css, open_tab }
+
+with test_tabs
+
+test "the estimate follows the figures and the rates, which outlast the job" {
+  tab = open_tab("/")
+  expect tab.texts(css(".total")) == ["290.00"]
+  tab.type("Price per cutaway", "1000.25")
+  tab.press("enter")
+  tab.reload()
+  tab.click("Instant camera")
+  expect tab.texts(css(".count"))
+    == ["5 outside views", "2 cutaways", "2 moved positions", "1 enlarged detail"]
+  expect tab.texts(css(".subtotal")) == ["200.00", "2,000.50", "70.00", "30.00"]
+  expect tab.texts(css(".total")) == ["2,300.50"]
+}
+
+test "a rate that isn't a price is turned down" {
+  tab = open_tab("/")
+  tab.type("Price per cutaway", each("-5", "lots", ""))
+  tab.click("Sides")
+  expect tab.value("Price per cutaway") == "65.00"
+  expect tab.texts(css(".total")) == ["290.00"]
+}
