@@ -115,3 +115,8 @@ h2 { font-family: var(--font-heading); }
 @media (max-width: 640px) {
   .masthead, .interview, .results { padding-inline: 0.9rem; }
 }
+
+@media print {
+  .interview, .toolbar, .screen-only, button.small, button.link { display: none; }
+  .masthead, .results { padding-inline: 0; }
+}

@@ -35,3 +35,12 @@ test "drawing a side anyway renumbers the figures after it, and can be taken bac
   tab.click("Only if needed: rear")
   expect tab.texts(css(".caption")) == before
 }
+
+test "the copied list has the captions and the reasons that the page shows" {
+  tab = open_tab("/")
+  tab.click("Copy as text")
+  (captions, reasons) = (tab.texts(css(".caption")), tab.texts(css(".reason")))
+  expect tab.copied()
+    == "BRIEF DESCRIPTION OF THE DRAWINGS\n\n{captions.join("\n")}\n\n"
+      + "VIEWS LEFT OUT\n\n{reasons.join("\n")}\n"
+}

@@ -66,3 +66,9 @@
   .board { grid-template-columns: repeat(2, minmax(0, 1fr)); gap: 0.5rem; padding: 0.75rem; }
   .middle { grid-area: 1 / 1 / auto / span 2; }
 }
+
+@media print {
+  .board { padding: 0; background: none; }
+  .middle, .tile.left-out { display: none; }
+  .board .tile { --paper: #fff; border-color: #bbb; outline: 0; box-shadow: none; break-inside: avoid; }
+}

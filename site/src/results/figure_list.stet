@@ -1,11 +1,31 @@
 // The numbered figures with their captions, and the views that were left out.
+import icons { Icon }
+import widgets/toasts
 import ../desk
 import ../rules/captions
 import ../rules/figures { Figure }
 
+action copy_list() {
+  skip if running
+
+  if await Clipboard.write(captions.as_text(desk.job, desk.plan)) {
+    toasts.show("The figure list has been copied.", kind: :success)
+  } else {
+    toasts.show("This browser wouldn't copy it. Select the text instead.", kind: :error)
+  }
+}
+
 pub view Captions() {
   <section aria-labelledby="captions-title">
-    <header><h2 id="captions-title">"Figure list"</h2></header>
+    <header>
+      <h2 id="captions-title">"Figure list"</h2>
+      <div class="row">
+        <button class="small" on.click={copy_list()}>
+          <Icon name={icons.copy_icon}/>"Copy as text"
+        </button>
+        <button class="small" on.click={Window.print()}><Icon name={icons.printer}/>"Print"</button>
+      </div>
+    </header>
     <ol>
       for figure in desk.plan.figures.all { <Entry figure={figure}/> }
     </ol>
