@@ -40,10 +40,6 @@ h2 { font-family: var(--font-heading); }
 
 #captions-title { scroll-margin-top: 1.5rem; }
 
-@media screen {
-  .coverage { max-height: 80vh; }
-}
-
 /* The interview */
 
 .interview { display: flex; flex-direction: column; gap: 1.1rem; padding: 1rem 1.5rem 0; }

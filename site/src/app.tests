@@ -44,3 +44,16 @@ test "the copied list has the captions and the reasons that the page shows" {
     == "BRIEF DESCRIPTION OF THE DRAWINGS\n\n{captions.join("\n")}\n\n"
       + "VIEWS LEFT OUT\n\n{reasons.join("\n")}\n"
 }
+
+test "every step fits a phone, even with a very long name" {
+  set_time_limit(120s)
+  tab = open_tab("/")
+  tab.resize(360, 740)
+  tab.click("Inside")
+  tab.type("New feature", "x".repeat(120))
+  tab.click("Add")
+  for step in ["Object", "Sides", "Matches", "Inside", "Motion"] {
+    tab.click(step)
+    expect not tab.overflows_horizontally(css("html"))
+  }
+}

@@ -51,6 +51,7 @@
 .legend { font-size: 0.8rem; line-height: 1.25; text-align: center; white-space: normal; }
 .legend b { margin-inline-end: 0.2rem; font-family: var(--font-heading); font-size: 0.95rem; }
 .legend span { display: inline-block; }
+.left-out .legend { padding-inline: 0.4rem; }
 
 .tile.left-out {
   --paper: var(--blueprint);

@@ -1,5 +1,13 @@
 /* A finger turns the box sideways, and can still scroll the page past it. */
-svg { width: 100%; height: max(16rem, 32vh); cursor: grab; touch-action: pan-y; user-select: none; }
+svg {
+  width: 100%;
+  height: max(16rem, 32vh);
+  overflow: visible;
+  cursor: grab;
+  touch-action: pan-y;
+  user-select: none;
+}
+
 svg.held { cursor: grabbing; }
 
 .explanation {

@@ -23,7 +23,7 @@ pub view TurningBox() {
     model_sketch(desk.job, desk.plan.figures, turntable.camera, turntable.picked?.surface())
 
   <svg
-    viewBox="-90 -78 180 156"
+    viewBox="-90 -74 180 148"
     role="img"
     aria-label="The box"
     class.held={@is_held}

@@ -13,8 +13,8 @@ form {
 .name, .finish, p { width: 100%; margin: 0; }
 .where { display: flex; flex-flow: row wrap; gap: 0.9rem; margin: 0; padding: 0; border: 0; }
 .heading { display: block; margin-bottom: 0.35rem; font-size: 0.875rem; font-weight: 500; }
-.looks { display: flex; flex: 1 1 10rem; flex-wrap: wrap; align-items: end; gap: 0.75rem; }
-.looks label { flex: 1 1 9rem; }
+.looks { display: flex; flex: 1 1 10rem; flex-wrap: wrap; align-content: start; gap: 0.75rem; }
+.looks label { flex: 1 1 9rem; align-self: last baseline; }
 .finish { display: flex; align-items: center; gap: 0.5rem; }
 .finish small { flex: 1; color: var(--muted-foreground); }
 .grid { display: grid; grid-template-columns: repeat(3, 1.85rem); gap: 2px; }

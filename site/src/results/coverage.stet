@@ -20,10 +20,11 @@ fn line_for(feature: Feature) -> Line {
 }
 
 pub view Coverage() {
+  var query = data_table.Query { page_size: 200 }
   live columns = [
     data_table.column("name", "Feature", cell_class: "wrap"),
     data_table.column("numeral", "Numeral"),
-    data_table.column("place", "Where"),
+    data_table.column("place", "Where", cell_class: "wrap"),
     data_table.column("figures", "Visible in", sortable: false),
   ]
   live lines = desk.job.features.all.map(feature => line_for(feature))
@@ -31,8 +32,9 @@ pub view Coverage() {
     @lines,
     line => "{line.numeral}",
     @columns,
+    @query,
     default_sort: "numeral",
-    is_paged: false,
+    on.query: @query = value,
   )
 
   <section aria-labelledby="coverage-title">
@@ -43,5 +45,6 @@ pub view Coverage() {
       empty="No features have been added yet."
       class="coverage"
     />
+    if @table.page_count > 1 { <data_table.Footer table={@table}/> }
   </section>
 }
