@@ -57,3 +57,19 @@ test "every step fits a phone, even with a very long name" {
     expect not tab.overflows_horizontally(css("html"))
   }
 }
+
+test "a double click doesn't also press the button that slides under the pointer" {
+  set_time_limit(120s)
+  tab = open_tab("/")
+  tab.click("Inside")
+  tab.double_click("Remove helical cutter 22")
+  expect tab.texts(css(".numeral")) == ["24", "26"]
+
+  tab.click("Undo")
+  tab.click("Object")
+  tab.double_click("Start your own job")
+  expect tab.is_visible("1 figure")
+
+  tab.double_click("Draw anyway: rear")
+  expect tab.is_visible("2 figures")
+}

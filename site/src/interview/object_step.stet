@@ -32,11 +32,10 @@ pub view ObjectStep() {
     }
   </div>
   <div class="examples">
-    if examples.all().has(desk.job) {
-      <p>"This is a worked example. Step through its answers, or begin with a bare box."</p>
-      <button class="primary" on.click={switching.start_blank()}>"Start your own job"</button>
-    }
-    <p class="muted">"Examples"</p>
+    <button class.primary={examples.all().has(desk.job)} on.click={switching.start_blank()}>
+      "Start your own job"
+    </button>
+    <p class="muted">"Or step through a worked example:"</p>
     <div class="row">
       for example in examples.all() key example.title {
         <button class="small" on.click={switching.open_example(example)}>

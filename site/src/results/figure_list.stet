@@ -1,6 +1,7 @@
 // The numbered figures with their captions, and the views that were left out.
 import icons { Icon }
 import widgets/toasts
+import ../clicks { is_first_click }
 import ../desk
 import ../rules/captions
 import ../rules/figures { Figure }
@@ -46,7 +47,7 @@ view Entry(figure: Figure) {
       <button
         class="small ghost"
         aria-label="Only if needed: {side.label}"
-        on.click={desk.set_requested(side, false)}
+        on.click={if is_first_click(event) { desk.set_requested(side, false) }}
       >
         "Only if needed"
       </button>
@@ -65,7 +66,7 @@ pub view LeftOut() {
           <button
             class="small"
             aria-label="Draw anyway: {omission.side.label}"
-            on.click={desk.set_requested(omission.side, true)}
+            on.click={if is_first_click(event) { desk.set_requested(omission.side, true) }}
           >
             "Draw anyway"
           </button>
