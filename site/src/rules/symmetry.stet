@@ -1,7 +1,7 @@
 // Whether two opposite sides really are as alike as someone says that they are.
 import json { Json }
 import unicode
-import ./box { Axis, Place }
+import ./box { Axis, Cell, Place }
 import ./features { Feature, Features }
 
 // Identical sides look the same to someone who faces each in turn, and mirrored ones look flipped.
@@ -11,6 +11,8 @@ pub Likeness is Json
 
 // Where the partner of a feature in this place has to be. Nothing inside has a partner.
 pub fn partner_place(place: Place, likeness: Likeness) -> Place? {
+  claim if result is some(other) { face_each_other(place, other, likeness) }
+
   :outside(side, spot) = place else return none
   match likeness {
     :mirrored => Place.outside(side.opposite(), spot.mirrored(side.axis))
@@ -26,10 +28,25 @@ fn look_alike(a: Feature, b: Feature) -> Bool {
   a.shape == b.shape and a.is_small == b.is_small and a.motion == b.motion and have_same_name(a, b)
 }
 
-// The rule as the brief gives it. It's kept apart from the counting that the page does.
+// What the brief means by a partner. It shares none of the matching that the page does, so that a
+// slip there can't change it too.
 pub spec fn has_partner(features: [Feature], feature: Feature, likeness: Likeness) -> Bool {
   any other in features {
-    other.place == partner_place(feature.place, likeness) and look_alike(other, feature)
+    face_each_other(feature.place, other.place, likeness)
+      and unicode.name_key(other.name) == unicode.name_key(feature.name)
+      and (other.shape, other.is_small, other.motion)
+        == (feature.shape, feature.is_small, feature.motion)
+  }
+}
+
+// Mirror images are at the two ends of a pin that's pushed straight through the box.
+spec fn face_each_other(a: Place, b: Place, likeness: Likeness) -> Bool {
+  :outside(side, spot) = a else return false
+  :outside(other_side, other_spot) = b else return false
+  if side == other_side or side.axis != other_side.axis { return false }
+  if likeness == :identical { return spot == other_spot }
+  every cell: Cell {
+    (side.spot_of(cell) == spot) == (other_side.spot_of(cell) == other_spot)
   }
 }
 
