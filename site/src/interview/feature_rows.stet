@@ -1,6 +1,5 @@
 // A list of features that can be changed or removed, with a form below it for adding another.
 import icons { Icon }
-import ../clicks { is_first_click }
 import ../desk
 import ../rules/features { Feature }
 import ../rules/wording { place_name }
@@ -34,8 +33,6 @@ view Row(feature: Feature) {
     desk.change(job => job.features.update(changed))
   }
 
-  fn remove() { desk.change(job => job.features.remove(feature.numeral)) }
-
   <li>
     if @is_editing {
       <FeatureForm draft={edit @draft} label="Name" has_focus={true} on.save={save(value)}>
@@ -54,7 +51,7 @@ view Row(feature: Feature) {
       <button
         class="ghost icon small"
         aria-label="Remove {feature.name} {feature.numeral}"
-        on.click={if is_first_click(event) { remove() }}
+        on.click={desk.change(job => job.features.remove(feature.numeral))}
       >
         <Icon name={icons.trash_2}/>
       </button>

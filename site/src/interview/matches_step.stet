@@ -1,6 +1,5 @@
 // The question of which sides are alike, with whatever speaks against each answer.
 import icons { Icon }
-import ../clicks { is_first_click }
 import ../desk
 import ../rules/box { Axis }
 import ../rules/features { Feature }
@@ -53,7 +52,7 @@ view Stray(feature: Feature, likeness: Likeness) {
 
   <div class="stray">
     <p>"No partner for {the(feature.name)} {feature.numeral} on the {place_name(wanted)}."</p>
-    <button class="small" on.click={if is_first_click(event) { mend() }}>
+    <button class="small" on.click={mend()}>
       if near_miss(desk.job.features.all, feature, likeness) is some(other) {
         "Make {other.numeral} match {feature.numeral}"
       } else {

@@ -1,7 +1,6 @@
 // The numbered figures with their captions, and the views that were left out.
 import icons { Icon }
 import widgets/toasts
-import ../clicks { is_first_click }
 import ../desk
 import ../rules/captions
 import ../rules/figures { Figure }
@@ -47,7 +46,7 @@ view Entry(figure: Figure) {
       <button
         class="small ghost"
         aria-label="Only if needed: {side.label}"
-        on.click={if is_first_click(event) { desk.set_requested(side, false) }}
+        on.click={desk.set_requested(side, false)}
       >
         "Only if needed"
       </button>
@@ -66,7 +65,7 @@ pub view LeftOut() {
           <button
             class="small"
             aria-label="Draw anyway: {omission.side.label}"
-            on.click={if is_first_click(event) { desk.set_requested(omission.side, true) }}
+            on.click={desk.set_requested(omission.side, true)}
           >
             "Draw anyway"
           </button>
