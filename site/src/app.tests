@@ -73,3 +73,31 @@ test "a double click doesn't also press the button that slides under the pointer
   tab.double_click("Draw anyway: rear")
   expect tab.is_visible("2 figures")
 }
+
+test "the list explains the figures that someone might not expect" {
+  tab = open_tab("/")
+  expect tab.texts(css(".remark"))
+    == ["Taken from this corner to show the features on the left side."]
+  tab.click("Instant camera")
+  expect tab.texts(css(".remark"))
+    == ["It doesn't match the left side.", "It doesn't match the right side."]
+
+  tab.click("New")
+  for _ in 0..3 { tab.click("Next") }
+  tab.type("New feature", "magnet")
+  tab.press("enter")
+  expect tab.texts(css(".remark")) == ["It's only drawn to carry a section line."]
+  expect tab.texts(css(".caption"))[1..] == [
+    "FIG. 2 is a right side elevation view of the invention.",
+    "FIG. 3 is a sectional view taken along line 3–3 of FIG. 2, showing the magnet.",
+  ]
+}
+
+test "random use never panics, and leaves the figures numbered in order" {
+  set_time_limit(120s)
+  tab = open_tab("/")
+  tab.run_random_steps(150)
+  captions = tab.texts(css(".caption"))
+  expect not captions.is_empty()
+  for i, caption in captions { expect caption.starts_with("FIG. {i + 1} is ") }
+}

@@ -14,6 +14,7 @@ li {
 li button { flex: none; }
 p { margin: 0; overflow-wrap: anywhere; }
 .caption, .reason { font: 1.05rem/1.45 var(--font-heading); }
-.shown { color: var(--muted-foreground); font-size: 0.8rem; }
+.remark { font-style: italic; }
+.shown, .remark { color: var(--muted-foreground); font-size: 0.8rem; }
 .shown span { margin-inline-end: 0.6rem; }
 .shown b { color: var(--primary-text); }

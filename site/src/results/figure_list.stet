@@ -41,6 +41,9 @@ view Entry(figure: Figure) {
           <span><b>"{feature.numeral}"</b>" {feature.name} "</span>
         }
       </p>
+      if captions.remark(desk.job, desk.plan, figure) is some(remark) {
+        <p class="remark">{remark}</p>
+      }
     </div>
     if figure.view is :outside(side) and desk.job.requested.has(side) {
       <button

@@ -3,6 +3,7 @@ import ./box { Side }
 import ./figures { Figure, View }
 import ./job { Job }
 import ./plan { Omission, Plan }
+import ./sides { excuse_for, is_disputed }
 import ./wording { capitalized, listed_once, names, the }
 
 pub fn title(view: View) -> Text {
@@ -53,6 +54,21 @@ fn twin_clause(plan: Plan, twin: Side) -> Text {
     :twin(:mirrored) => ", the {twin.label} being a mirror image thereof"
     :twin(:identical) => ", the {twin.label} being identical thereto"
     :plain => ""
+  }
+}
+
+// Explains a figure that someone might not expect to find in the list.
+pub fn remark(job: Job, plan: Plan, figure: Figure) -> Text? {
+  match figure.view {
+    :perspective(_) => {
+      twins = plan.omissions.filter(it => it.excuse is :twin(_)).map(it => the(it.side.label))
+      if twins.is_empty() { return none }
+      "Taken from this corner to show the features on {wording.listed(twins)}."
+    }
+    :outside(side) if is_disputed(job, side) => "It doesn't match the {side.opposite().label}."
+    :outside(side) if excuse_for(job, side) is not none =>
+      "It's only drawn to carry a section line."
+    else => none
   }
 }
 
