@@ -1,4 +1,4 @@
-import ../rules/helpers { Answers, inside, job_with, outside }
+import ../rules/helpers { Answers, inside, job_with, outside, small }
 import ../rules/plan { plan_for }
 
 fn marks(sketch: Sketch) -> List<Text> {
@@ -32,4 +32,14 @@ test "a low, level cut is a line across the lower third, with arrows that look d
   expect line.map(end => "{end.x.to_fixed(0)},{end.y.to_fixed(0)}") == ["-64,35", "64,35"]
   expect strokes.filter(it => it.ink == :arrow).map(it => it.points[1].y.to_fixed(0))
     == ["47", "47"]
+}
+
+test "the circle of an enlarged area is round the tiny feature" {
+  job = job_with([small(outside("pin", :front, 2, 0))])
+  figures = plan_for(job).figures
+  strokes = marked_sketch(job, figures, figures.all[1]).strokes
+
+  // The circle begins at three o'clock, where it touches the right edge of the upper third.
+  start = strokes.filter(it => it.ink == :marking)[0].points[0]
+  expect (start.x.round(), start.y.round()) == (53.0, -35.0)
 }

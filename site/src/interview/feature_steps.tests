@@ -74,3 +74,12 @@ test "a picked figure is let go when an answer removes it" {
   tab.click("Remove stop switch 24")
   expect tab.count(css(".ink-lit")) == 0
 }
+
+test "each square of a grid stands for the place that it looks like" {
+  tab = open_tab("/")
+  third_square = css(".where > :last-child input:nth-of-type(3)")
+  tab.click("Sides")
+  expect tab.attribute(third_square, "aria-label") == "front, upper right"
+  tab.click("Inside")
+  expect tab.attribute(third_square, "aria-label") == "rear third, upper right"
+}
