@@ -67,7 +67,7 @@ test "a double click doesn't also press the button that slides under the pointer
 
   tab.click("Undo")
   tab.click("Object")
-  tab.double_click("Start your own job")
+  tab.double_click("Start with a bare box")
   expect tab.is_visible("1 figure")
 
   tab.double_click("Draw anyway: rear")

@@ -4,7 +4,7 @@ with test_tabs
 
 test "a new job is a bare box, whose name goes into the caption" {
   tab = open_tab("/")
-  tab.click("Start your own job")
+  tab.click("Start with a bare box")
   expect tab.is_focused(css("#title"))
   tab.type(css("#title"), "stool")
   expect tab.texts(css(".caption"))

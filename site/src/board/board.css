@@ -33,9 +33,8 @@
   --ink: #1f2328;
   --marker: #b5391b;
   display: grid;
-  align-content: space-between;
-  justify-content: stretch;
-  grid-template-columns: minmax(0, 1fr);
+  grid-template: 1fr auto / minmax(0, 1fr);
+  align-items: center;
   gap: 0;
   padding: 0.25rem 0.25rem 0.4rem;
   border: 1px solid transparent;
@@ -48,10 +47,12 @@
 .tile:hover, .tile:focus-visible { outline: 2px solid #fff; outline-offset: 2px; }
 .tile[aria-pressed="true"] { outline: 3px solid #ffc46b; outline-offset: 2px; }
 .tile svg { width: 100%; height: auto; max-height: max(9rem, 16.5vh); }
-.legend { font-size: 0.8rem; line-height: 1.25; text-align: center; white-space: normal; }
+.legend { font-size: 0.8rem; line-height: 1.25; text-align: center; container-type: inline-size; }
 .legend b { margin-inline-end: 0.2rem; font-family: var(--font-heading); font-size: 0.95rem; }
-.legend span { display: inline-block; }
-.left-out .legend { padding-inline: 0.4rem; }
+
+@container (max-width: 13rem) {
+  .legend span { display: block; }
+}
 
 .tile.left-out {
   --paper: var(--blueprint);

@@ -50,5 +50,5 @@ fn mark_area(edit sketch: Sketch, panel: Panel, middle: Point, number: Int) {
   center = sketch.on_paper(panel.locate(middle))
   radius = room_on(panel) * sketch.scale / 2.0
   sketch.draw(:marking, arc(center, radius))
-  sketch.write(:marking, center.plus(Point(-0.7, 0.7), times: radius + 7.0), number)
+  sketch.write(:marking, center.plus(Point(-1.0, 0.0), times: radius + 7.0), number)
 }

@@ -1,5 +1,4 @@
-.proportions { display: grid; gap: 0.4rem; }
-.proportions label { display: grid; grid-template-columns: 4rem 1fr; align-items: center; }
+.proportions { display: grid; grid-template-columns: repeat(3, minmax(0, 1fr)); gap: 1rem; }
 
 .examples {
   display: grid;

@@ -33,7 +33,7 @@ pub view ObjectStep() {
   </div>
   <div class="examples">
     <button class.primary={examples.all().has(desk.job)} on.click={switching.start_blank()}>
-      "Start your own job"
+      "Start with a bare box"
     </button>
     <p class="muted">"Or step through a worked example:"</p>
     <div class="row">
