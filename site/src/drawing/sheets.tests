@@ -1,7 +1,7 @@
 import ../rules/box { Plane }
 import ../rules/helpers { Answers, inside, job_with, outside, turning }
 import ../rules/plan { plan_for }
-import ../rules/features
+import ../rules/features { Feature }
 
 test "each sketch labels just the features that its figure is proved to show" (answers: Answers) {
   job = answers.job()
@@ -30,7 +30,7 @@ test "only a moving part gets phantom lines, and only in its moved figure" {
 }
 
 // The middle of the only feature that the view shows, which has to be round.
-fn middle_in(feature: features.Feature, view: View) -> (F64, F64) {
+fn middle_in(feature: Feature, view: View) -> (F64, F64) {
   strokes = sketch_of(job_with([feature]), view).strokes
   circle = strokes.filter(it => it.ink == :feature).flat_map(it => it.points)
   across = circle[0].plus(circle[circle.size / 2])
