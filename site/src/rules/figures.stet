@@ -2,6 +2,7 @@
 import ./box { Corner, Place, Plane, Side }
 import ./cuts
 import ./features { Feature }
+import ./meanings { is_visible, suits_as_parent }
 
 // Something that's seen square on.
 pub type Surface = side(Side) | cut(Plane)
@@ -48,6 +49,8 @@ pub fn View.surface(self) -> Surface? {
 }
 
 pub fn View.shows(self, feature: Feature) -> Bool {
+  claim result == is_visible(feature, self)
+
   // Nothing is seen through a wall.
   claim if feature.is_hidden() and self is :perspective(_) | :outside(_) { not result }
 
@@ -61,6 +64,8 @@ pub fn View.shows(self, feature: Feature) -> Bool {
 }
 
 pub fn View.can_be_taken_from(self, parent: View) -> Bool {
+  claim result == suits_as_parent(parent, self)
+
   match self {
     :perspective(_) | :outside(_) => false
     :cutaway(plane) => parent is :outside(side) and plane.crosses(side)
@@ -75,7 +80,7 @@ pub spec fn has_parent(figures: [Figure], figure: Figure) -> Bool {
   figure.parent is some(number)
     and 1 <= number < figure.number
     and number <= figures.size
-    and figure.view.can_be_taken_from(figures[number - 1].view)
+    and suits_as_parent(figures[number - 1].view, figure.view)
 }
 
 // Figures can only be added by `add`, which numbers them and finds their parents.

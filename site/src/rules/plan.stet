@@ -5,6 +5,7 @@ import ./cuts { choose_cuts, marking_sides }
 import ./features { Feature }
 import ./figures { FigureList, Surface, View }
 import ./job { Job }
+import ./meanings { is_visible }
 import ./sides { Excuse, excuse_for, has_features, is_fair }
 
 pub data Omission { key side: Side, excuse: Excuse }
@@ -14,7 +15,7 @@ pub data Plan { figures: FigureList, omissions: List<Omission> }
 pub fn plan_for(job: Job) -> Plan {
   // Every feature is visible in at least one figure. A partner doesn't count as showing it.
   claim every feature in job.features.all {
-    any figure in result.figures.all { figure.view.shows(feature) }
+    any figure in result.figures.all { is_visible(feature, figure.view) }
   }
 
   // Each side is either drawn or excused. A twin's features all have partners, which are drawn.
