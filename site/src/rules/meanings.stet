@@ -1,8 +1,11 @@
-// What the words in the claims mean. These read the answers' own fields, and call none of the code
-// that plans or draws, so that a slip there can't change them too.
-import ./box { Cell, Corner, Plane, Side }
+// What the words in the claims mean. These call none of the code that plans the figures, so that a
+// slip there can't change them too.
+import unicode
+import ./box { Cell, Corner, Place, Plane, Side }
 import ./features { Feature }
 import ./figures { Surface, View }
+import ./job { Job }
+import ./symmetry { Likeness }
 
 // A figure shows what's on a side that it faces, or in a place that it cuts through.
 pub spec fn is_visible(feature: Feature, view: View) -> Bool {
@@ -61,5 +64,65 @@ pub spec fn suits_as_parent(parent: View, child: View) -> Bool {
     :cutaway(plane) => parent is :outside(side) and sees_edge_on(side, plane)
     :moved(:side(side)) | :enlarged(:side(side), _) => parent == :outside(side)
     :moved(:cut(plane)) | :enlarged(:cut(plane), _) => parent == :cutaway(plane)
+  }
+}
+
+pub spec fn opposite_of(side: Side) -> Side {
+  match side {
+    :front => :rear
+    :rear => :front
+    :right => :left
+    :left => :right
+    :top => :bottom
+    :bottom => :top
+  }
+}
+
+pub spec fn is_plain(job: Job, side: Side) -> Bool {
+  every feature in job.features.all { not lies_on(feature, side) }
+}
+
+// How a side is said to match its opposite.
+pub spec fn said_of(job: Job, side: Side) -> Likeness? {
+  match side {
+    :front | :rear => job.depth.likeness
+    :right | :left => job.width.likeness
+    :top | :bottom => job.height.likeness
+  }
+}
+
+// Whether a side really matches its opposite.
+pub spec fn sides_match(features: [Feature], side: Side, likeness: Likeness) -> Bool {
+  every feature in features {
+    if lies_on(feature, side) or lies_on(feature, opposite_of(side)) {
+      has_own_partner(features, feature, likeness)
+    }
+  }
+}
+
+// There are enough partners to go round, so two screws in one spot need two in the other.
+pub spec fn has_own_partner(features: [Feature], feature: Feature, likeness: Likeness) -> Bool {
+  partners = features.count(other => are_partners(feature, other, likeness))
+  rivals = features.count(other => other.place == feature.place and are_alike(feature, other))
+  partners >= 1 and partners >= rivals
+}
+
+pub spec fn are_partners(a: Feature, b: Feature, likeness: Likeness) -> Bool {
+  face_each_other(a.place, b.place, likeness) and are_alike(a, b)
+}
+
+spec fn are_alike(a: Feature, b: Feature) -> Bool {
+  (a.shape, a.is_small, a.motion) == (b.shape, b.is_small, b.motion)
+    and unicode.name_key(a.name) == unicode.name_key(b.name)
+}
+
+// Mirror images are at the two ends of a pin that's pushed straight through the box.
+pub spec fn face_each_other(a: Place, b: Place, likeness: Likeness) -> Bool {
+  :outside(side, spot) = a else return false
+  :outside(other_side, other_spot) = b else return false
+  if other_side != opposite_of(side) { return false }
+  if likeness == :identical { return spot == other_spot }
+  every cell: Cell {
+    (side.spot_of(cell) == spot) == (other_side.spot_of(cell) == other_spot)
   }
 }

@@ -5,7 +5,7 @@ import ./cuts { choose_cuts, marking_sides }
 import ./features { Feature }
 import ./figures { FigureList, Surface, View }
 import ./job { Job }
-import ./meanings { is_visible }
+import ./meanings { is_visible, opposite_of }
 import ./sides { Excuse, excuse_for, has_features, is_fair }
 
 pub data Omission { key side: Side, excuse: Excuse }
@@ -18,14 +18,15 @@ pub fn plan_for(job: Job) -> Plan {
     any figure in result.figures.all { is_visible(feature, figure.view) }
   }
 
-  // Each side is either drawn or excused. A twin's features all have partners, which are drawn.
+  // Each side is either drawn or excused. A twin's features each have their own partner, which is
+  // drawn.
   claim every side: Side {
     result.figures.has(:outside(side)) != result.omissions.any(it => it.side == side)
   }
 
   claim every omission in result.omissions { is_fair(job, omission.side, omission.excuse) }
   claim every omission in result.omissions {
-    if omission.excuse is :twin(_) { result.figures.has(:outside(omission.side.opposite())) }
+    if omission.excuse is :twin(_) { result.figures.has(:outside(opposite_of(omission.side))) }
   }
 
   needed = Side.all.filter(side => excuse_for(job, side) is none)

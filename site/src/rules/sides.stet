@@ -1,20 +1,17 @@
 // Decides which of the six sides need a figure of their own.
 import ./box { Side }
 import ./job { Job }
-import ./symmetry { Likeness, has_partner }
+import ./meanings { is_plain, said_of, sides_match }
+import ./symmetry { Likeness }
 
 // Why a side is left out. A twin is like its opposite side.
 pub type Excuse = plain | twin(Likeness)
 
 pub spec fn is_fair(job: Job, side: Side, excuse: Excuse) -> Bool {
-  features = job.features.all
   match excuse {
-    :plain => every feature in features { not feature.place.is_on(side) }
-    :twin(likeness) => job.pair(side.axis).likeness == likeness and every feature in features {
-      if feature.place.is_on(side) or feature.place.is_on(side.opposite()) {
-        has_partner(features, feature, likeness)
-      }
-    }
+    :plain => is_plain(job, side)
+    :twin(likeness) =>
+      said_of(job, side) == likeness and sides_match(job.features.all, side, likeness)
   }
 }
 

@@ -1,8 +1,9 @@
 // Whether two opposite sides really are as alike as someone says that they are.
 import json { Json }
 import unicode
-import ./box { Axis, Cell, Place }
+import ./box { Axis, Cell, Place, Side, Spot }
 import ./features { Feature, Features }
+import ./meanings { face_each_other, has_own_partner, sides_match }
 
 // Identical sides look the same to someone who faces each in turn, and mirrored ones look flipped.
 pub type Likeness = mirrored | identical
@@ -11,12 +12,23 @@ pub Likeness is Json
 
 // Where the partner of a feature in this place has to be. Nothing inside has a partner.
 pub fn partner_place(place: Place, likeness: Likeness) -> Place? {
-  claim if result is some(other) { face_each_other(place, other, likeness) }
+  claim every other: Place { (result == other) == face_each_other(place, other, likeness) }
 
   :outside(side, spot) = place else return none
+  prove side.spot_of(cell_behind(side, spot)) == spot
   match likeness {
     :mirrored => Place.outside(side.opposite(), spot.mirrored(side.axis))
     :identical => Place.outside(side.opposite(), spot)
+  }
+}
+
+// One of the cells that a pin through this spot passes.
+spec fn cell_behind(side: Side, spot: Spot) -> Cell {
+  near = if side == side.axis.near() { spot } else { spot.mirrored(side.axis) }
+  match side.axis {
+    :depth => Cell { across: near.column, down: near.row, back: 1 }
+    :width => Cell { across: 1, down: near.row, back: near.column }
+    :height => Cell { across: near.column, down: 1, back: 2 - near.row }
   }
 }
 
@@ -28,28 +40,6 @@ fn look_alike(a: Feature, b: Feature) -> Bool {
   a.shape == b.shape and a.is_small == b.is_small and a.motion == b.motion and have_same_name(a, b)
 }
 
-// What the brief means by a partner. It shares none of the matching that the page does, so that a
-// slip there can't change it too.
-pub spec fn has_partner(features: [Feature], feature: Feature, likeness: Likeness) -> Bool {
-  any other in features {
-    face_each_other(feature.place, other.place, likeness)
-      and unicode.name_key(other.name) == unicode.name_key(feature.name)
-      and (other.shape, other.is_small, other.motion)
-        == (feature.shape, feature.is_small, feature.motion)
-  }
-}
-
-// Mirror images are at the two ends of a pin that's pushed straight through the box.
-spec fn face_each_other(a: Place, b: Place, likeness: Likeness) -> Bool {
-  :outside(side, spot) = a else return false
-  :outside(other_side, other_spot) = b else return false
-  if side == other_side or side.axis != other_side.axis { return false }
-  if likeness == :identical { return spot == other_spot }
-  every cell: Cell {
-    (side.spot_of(cell) == spot) == (other_side.spot_of(cell) == other_spot)
-  }
-}
-
 fn count_alike(features: [Feature], feature: Feature, place: Place) -> Int {
   claim (result > 0)
     == any other in features { other.place == place and look_alike(other, feature) }
@@ -59,7 +49,7 @@ fn count_alike(features: [Feature], feature: Feature, place: Place) -> Int {
 
 // Partners are counted, so that one screw can't be the partner of two.
 fn is_matched(features: [Feature], feature: Feature, likeness: Likeness) -> Bool {
-  claim if result { has_partner(features, feature, likeness) }
+  claim result == has_own_partner(features, feature, likeness)
 
   place = partner_place(feature.place, likeness) else return false
   count_alike(features, feature, place) >= max(1, count_alike(features, feature, feature.place))
@@ -67,10 +57,8 @@ fn is_matched(features: [Feature], feature: Feature, likeness: Likeness) -> Bool
 
 // The features at either end of an axis that keep its two sides from being alike.
 pub fn unmatched(features: [Feature], axis: Axis, likeness: Likeness) -> List<Feature> {
-  claim if result.is_empty() {
-    every feature in features {
-      if is_across(feature, axis) { has_partner(features, feature, likeness) }
-    }
+  claim every side: Side {
+    if side.axis == axis { result.is_empty() == sides_match(features, side, likeness) }
   }
 
   features.filter(
