@@ -65,6 +65,15 @@ pub fn marking_sides(cuts: [Plane], drawn: [Side]) -> List<Side> {
     drawn.any(side => plane.crosses(side)) or result.any(side => plane.crosses(side))
   }
 
+  // Each of them is the only place for some cut's line.
+  claim every side in result {
+    side == side.axis.near() and any plane in cuts {
+      plane.crosses(side) and every other: Side {
+        if (drawn.has(other) or result.has(other)) and plane.crosses(other) { other == side }
+      }
+    }
+  }
+
   unmarked = cuts.filter(plane => not drawn.any(side => plane.crosses(side)))
   if unmarked.is_empty() { return [] }
 

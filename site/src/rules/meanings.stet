@@ -3,7 +3,7 @@
 import unicode
 import ./box { Cell, Corner, Place, Plane, Side }
 import ./features { Feature }
-import ./figures { Surface, View }
+import ./figures { FigureList, Surface, View }
 import ./job { Job }
 import ./symmetry { Likeness }
 
@@ -124,5 +124,22 @@ pub spec fn face_each_other(a: Place, b: Place, likeness: Likeness) -> Bool {
   if likeness == :identical { return spot == other_spot }
   every cell: Cell {
     (side.spot_of(cell) == spot) == (other_side.spot_of(cell) == other_spot)
+  }
+}
+
+pub spec fn is_true_twin(job: Job, side: Side) -> Bool {
+  said_of(job, side) is some(likeness) and sides_match(job.features.all, side, likeness)
+}
+
+pub spec fn is_false_twin(job: Job, side: Side) -> Bool {
+  said_of(job, side) is some(likeness) and not sides_match(job.features.all, side, likeness)
+}
+
+// Whether some cutaway's section line can go on this side, and on no other that's drawn.
+pub spec fn must_carry_a_line(figures: FigureList, side: Side) -> Bool {
+  any plane: Plane {
+    figures.has(:cutaway(plane)) and sees_edge_on(side, plane) and every other: Side {
+      if figures.has(:outside(other)) and sees_edge_on(other, plane) { other == side }
+    }
   }
 }

@@ -5,7 +5,9 @@ import ./cuts { choose_cuts, marking_sides }
 import ./features { Feature }
 import ./figures { FigureList, Surface, View }
 import ./job { Job }
-import ./meanings { is_visible, opposite_of }
+import ./meanings {
+  is_false_twin, is_plain, is_true_twin, is_visible, must_carry_a_line, opposite_of,
+}
 import ./sides { Excuse, excuse_for, has_features, is_fair }
 
 pub data Omission { key side: Side, excuse: Excuse }
@@ -29,13 +31,37 @@ pub fn plan_for(job: Job) -> Plan {
     if omission.excuse is :twin(_) { result.figures.has(:outside(opposite_of(omission.side))) }
   }
 
+  // A side is drawn if it's marked "Draw anyway", or is said to match its opposite and doesn't.
+  claim every side: Side {
+    if job.requested.has(side) or is_false_twin(job, side) { result.figures.has(:outside(side)) }
+  }
+
+  // Of two sides that are said to match and do, the far one is only drawn on request.
+  claim every side in [Side.rear, Side.left, Side.bottom] {
+    if is_true_twin(job, side) {
+      result.figures.has(:outside(side)) == job.requested.has(side)
+    }
+  }
+
+  // The only other reason to draw a plain side is a section line that has nowhere else to go.
+  claim every side: Side {
+    if is_plain(job, side) and result.figures.has(:outside(side)) {
+      job.requested.has(side) or is_false_twin(job, side) or must_carry_a_line(result.figures, side)
+    }
+  }
+
   needed = Side.all.filter(side => excuse_for(job, side) is none)
   planes = choose_cuts(job.features.all, needed)
   marking = marking_sides(planes, needed)
   drawn = Side.all.filter(side => needed.has(side) or marking.has(side))
+  prove every side: Side { needed.has(side) == (excuse_for(job, side) is none) }
+  prove every side: Side { drawn.has(side) == (needed.has(side) or marking.has(side)) }
 
   var figures = main_figures(corner_for(job, drawn), drawn, planes)
   add_details(edit figures, job.features.all)
+  prove every side: Side { figures.has(:outside(side)) == drawn.has(side) }
+  prove every plane in planes { figures.has(:cutaway(plane)) }
+  prove every side in marking { must_carry_a_line(figures, side) }
   Plan { figures, omissions: omissions(job, drawn) }
 }
 
@@ -60,7 +86,7 @@ fn main_figures(corner: Corner, drawn: [Side], planes: [Plane]) -> FigureList {
 
   claim result.has(:perspective(corner))
   claim every side: Side { result.has(:outside(side)) == drawn.has(side) }
-  claim every plane in planes { result.has(:cutaway(plane)) }
+  claim every plane: Plane { result.has(:cutaway(plane)) == planes.has(plane) }
 
   var figures = FigureList()
   figures.add(:perspective(corner))
@@ -105,6 +131,12 @@ fn surface_with(figures: FigureList, feature: Feature) -> Surface? {
 }
 
 fn omissions(job: Job, drawn: [Side]) -> List<Omission> {
+  claim every side: Side {
+    result.any(it => it.side == side) == (not drawn.has(side) and excuse_for(job, side) is not none)
+  }
+
+  claim every omission in result { excuse_for(job, omission.side) == omission.excuse }
+
   Side.all
     .filter(side => not drawn.has(side))
     .filter_map(side => Omission { side, excuse: try excuse_for(job, side) })

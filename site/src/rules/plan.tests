@@ -1,3 +1,4 @@
+import unicode
 import ./box { Axis, Place }
 import ./helpers { Answers, inside, job_with, outside, small, turning }
 import ./symmetry { partner_place }
@@ -13,6 +14,14 @@ test "the perspective turns to face a mirrored side that's left out" {
   var job = job_with([outside("handle", :left), outside("handle", :right)])
   job.width.likeness = :mirrored
   expect views(job) == [:perspective(Corner { is_left: true }), :outside(:right)]
+}
+
+test "a side with two screws in a spot only mirrors another that has two" {
+  var job = job_with([outside("screw", :left), outside("screw", :left), outside("screw", :right)])
+  job.width.likeness = :mirrored
+  expect views(job)[1..] == [:outside(:right), :outside(:left)]
+  job.features.add(outside("screw", :right))
+  expect views(job)[1..] == [:outside(:right)]
 }
 
 test "a plain side is drawn if a cut has nowhere else to be marked" {
@@ -49,6 +58,30 @@ test "each small part is enlarged, and each moving part is drawn moved" (answers
   }
 }
 
+// What someone sees who faces this side, or who looks at it in a mirror.
+fn looks_of(job: Job, side: Side, is_flipped: Bool = false) -> List<Text> {
+  var seen = List<Text>()
+  for feature in job.features.on(side) {
+    :outside(_, spot) = feature.place else continue
+    var column = spot.column, row = spot.row
+    if is_flipped {
+      if side is :top | :bottom { row = 2 - row } else { column = 2 - column }
+    }
+
+    look = "{feature.shape.name} {feature.is_small} {feature.motion?.name else "still"}"
+    seen.push("{column} {row} {look} {unicode.name_key(feature.name)}")
+  }
+
+  seen.sorted()
+}
+
+fn adds_something(job: Job, side: Side) -> Bool {
+  looks = looks_of(job, side)
+  likeness = job.pair(side.axis).likeness else return not looks.is_empty()
+  if looks != looks_of(job, side.opposite(), is_flipped: likeness == :mirrored) { return true }
+  not looks.is_empty() and side is :front | :right | :top
+}
+
 test "no figure is padding" (answers: Answers) {
   job = answers.job()
   figures = plan_for(job).figures.all
@@ -56,10 +89,9 @@ test "no figure is padding" (answers: Answers) {
     shown = job.features.all.filter(feature => figure.view.shows(feature))
     expect match figure.view {
       :perspective(_) => figure.number == 1
-      :outside(side) => not shown.is_empty()
+      :outside(side) => adds_something(job, side)
         or job.requested.has(side)
-        or sides.is_disputed(job, side)
-        or figures.any(other => other.parent == figure.number)
+        or figures.any(other => other.view is :cutaway(_) and other.parent == figure.number)
       :cutaway(_) => not shown.is_empty()
       :moved(_) => shown.any(feature => feature.moves())
       :enlarged(_, _) => shown.any(feature => feature.is_small)

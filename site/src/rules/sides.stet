@@ -1,7 +1,7 @@
 // Decides which of the six sides need a figure of their own.
 import ./box { Side }
 import ./job { Job }
-import ./meanings { is_plain, said_of, sides_match }
+import ./meanings { is_false_twin, is_plain, is_true_twin, said_of, sides_match }
 import ./symmetry { Likeness }
 
 // Why a side is left out. A twin is like its opposite side.
@@ -22,6 +22,11 @@ pub fn excuse_for(job: Job, side: Side) -> Excuse? {
     side == side.axis.far() and has_features(job, side.opposite())
   }
 
+  claim (result is not none)
+    == (not job.requested.has(side)
+      and not is_false_twin(job, side)
+      and (is_plain(job, side) or (side == side.axis.far() and is_true_twin(job, side))))
+
   if job.requested.has(side) or is_disputed(job, side) { return none }
   if not has_features(job, side) { return :plain }
 
@@ -30,12 +35,16 @@ pub fn excuse_for(job: Job, side: Side) -> Excuse? {
 }
 
 pub fn has_features(job: Job, side: Side) -> Bool {
+  claim result == not is_plain(job, side)
+
   job.features.all.any(feature => feature.place.is_on(side))
 }
 
 // Whether a side is said to match its opposite, though their features say otherwise. One of those
 // answers is wrong, so both sides are drawn, even if one of them is bare.
 pub fn is_disputed(job: Job, side: Side) -> Bool {
+  claim result == is_false_twin(job, side)
+
   likeness = job.pair(side.axis).likeness else return false
   not symmetry.unmatched(job.features.all, side.axis, likeness).is_empty()
 }
