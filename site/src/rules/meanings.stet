@@ -31,7 +31,7 @@ pub spec fn lies_in(feature: Feature, plane: Plane) -> Bool {
   }
 }
 
-spec fn is_part_of(feature: Feature, surface: Surface) -> Bool {
+pub spec fn is_part_of(feature: Feature, surface: Surface) -> Bool {
   match surface {
     :side(side) => lies_on(feature, side)
     :cut(plane) => lies_in(feature, plane)
@@ -140,6 +140,44 @@ pub spec fn must_carry_a_line(figures: FigureList, side: Side) -> Bool {
   any plane: Plane {
     figures.has(:cutaway(plane)) and sees_edge_on(side, plane) and every other: Side {
       if figures.has(:outside(other)) and sees_edge_on(other, plane) { other == side }
+    }
+  }
+}
+
+// A feature is detailed where it is, unless its side is left out. Then its partner stands in.
+pub spec fn stands_for(job: Job, figures: FigureList, drawn: Feature, feature: Feature) -> Bool {
+  if feature.place is :outside(side, _) and not figures.has(:outside(side)) {
+    said_of(job, side) is some(likeness) and are_partners(feature, drawn, likeness)
+  } else {
+    drawn == feature
+  }
+}
+
+pub spec fn is_seen_square_on(figures: FigureList, feature: Feature) -> Bool {
+  any view: View {
+    view is :outside(_) | :cutaway(_) and figures.has(view) and is_visible(feature, view)
+  }
+}
+
+pub spec fn is_drawn_moved(figures: FigureList, feature: Feature) -> Bool {
+  any surface: Surface {
+    figures.has(:moved(surface)) and is_part_of(feature, surface)
+  }
+}
+
+pub spec fn is_enlarged(figures: FigureList, feature: Feature) -> Bool {
+  any surface: Surface {
+    figures.has(:enlarged(surface, feature.place)) and is_part_of(feature, surface)
+  }
+}
+
+// Whether a moved or an enlarged view shows a part that calls for it.
+pub spec fn is_called_for(features: [Feature], view: View) -> Bool {
+  any feature in features {
+    is_visible(feature, view) and match view {
+      :moved(_) => feature.motion is not none
+      :enlarged(_, _) => feature.is_small
+      else => false
     }
   }
 }

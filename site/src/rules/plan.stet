@@ -6,7 +6,8 @@ import ./features { Feature }
 import ./figures { FigureList, Surface, View }
 import ./job { Job }
 import ./meanings {
-  is_false_twin, is_plain, is_true_twin, is_visible, must_carry_a_line, opposite_of,
+  is_called_for, is_drawn_moved, is_enlarged, is_false_twin, is_part_of, is_plain,
+  is_seen_square_on, stands_for, is_true_twin, is_visible, must_carry_a_line, opposite_of,
 }
 import ./sides { Excuse, excuse_for, has_features, is_fair }
 
@@ -50,6 +51,22 @@ pub fn plan_for(job: Job) -> Plan {
     }
   }
 
+  // Each moving part is drawn moved, and each tiny one is enlarged.
+  claim every feature in job.features.all {
+    any stand_in in job.features.all {
+      stands_for(job, result.figures, stand_in, feature)
+        and (feature.motion is none or is_drawn_moved(result.figures, stand_in))
+        and (not feature.is_small or is_enlarged(result.figures, stand_in))
+    }
+  }
+
+  // Nothing else gets a moved or an enlarged view.
+  claim every view: View {
+    if view is :moved(_) | :enlarged(_, _) and result.figures.has(view) {
+      is_called_for(job.features.all, view)
+    }
+  }
+
   needed = Side.all.filter(side => excuse_for(job, side) is none)
   planes = choose_cuts(job.features.all, needed)
   marking = marking_sides(planes, needed)
@@ -62,6 +79,10 @@ pub fn plan_for(job: Job) -> Plan {
   prove every side: Side { figures.has(:outside(side)) == drawn.has(side) }
   prove every plane in planes { figures.has(:cutaway(plane)) }
   prove every side in marking { must_carry_a_line(figures, side) }
+  prove every feature in job.features.all { has_stand_in(job, figures, feature) } by {
+    finds_a_stand_in(job, figures, feature)
+  }
+
   Plan { figures, omissions: omissions(job, drawn) }
 }
 
@@ -87,6 +108,9 @@ fn main_figures(corner: Corner, drawn: [Side], planes: [Plane]) -> FigureList {
   claim result.has(:perspective(corner))
   claim every side: Side { result.has(:outside(side)) == drawn.has(side) }
   claim every plane: Plane { result.has(:cutaway(plane)) == planes.has(plane) }
+  claim every view: View {
+    if view is :moved(_) | :enlarged(_, _) { not result.has(view) }
+  }
 
   var figures = FigureList()
   figures.add(:perspective(corner))
@@ -100,6 +124,17 @@ fn add_details(edit figures: FigureList, features: [Feature]) {
   claim every view: View {
     if view is :perspective(_) | :outside(_) | :cutaway(_) {
       figures.has(view) == old figures.has(view)
+    }
+  }
+
+  claim every view: View {
+    if figures.has(view) { old figures.has(view) or is_called_for(features, view) }
+  }
+
+  claim every feature in features {
+    if is_seen_square_on(old figures, feature) {
+      (feature.motion is none or is_drawn_moved(figures, feature))
+        and (not feature.is_small or is_enlarged(figures, feature))
     }
   }
 
@@ -119,7 +154,8 @@ fn add_details(edit figures: FigureList, features: [Feature]) {
 // The first surface that's drawn with this feature on it. There's none for a feature on a twin
 // that's left out, whose partner is enlarged or moved in its place.
 fn surface_with(figures: FigureList, feature: Feature) -> Surface? {
-  claim if result is some(surface) { figures.has(surface.view()) }
+  claim if result is some(surface) { figures.has(surface.view()) and is_part_of(feature, surface) }
+  claim (result is not none) == is_seen_square_on(figures, feature)
 
   for figure in figures.all {
     if not figure.view.shows(feature) { continue }
@@ -140,4 +176,37 @@ fn omissions(job: Job, drawn: [Side]) -> List<Omission> {
   Side.all
     .filter(side => not drawn.has(side))
     .filter_map(side => Omission { side, excuse: try excuse_for(job, side) })
+}
+
+spec fn has_stand_in(job: Job, figures: FigureList, feature: Feature) -> Bool {
+  any other in job.features.all {
+    stands_for(job, figures, other, feature)
+      and is_seen_square_on(figures, other)
+      and (other.motion, other.is_small) == (feature.motion, feature.is_small)
+  }
+}
+
+// This is why `add_details` may pass over a feature that's on no surface that's drawn.
+proof fn finds_a_stand_in(job: Job, figures: FigureList, feature: Feature) {
+  require job.features.all.has(feature)
+  require match feature.place {
+    :outside(side, _) => figures.has(:outside(side))
+      or (is_true_twin(job, side) and figures.has(:outside(opposite_of(side))))
+    :inside(_) => is_seen_square_on(figures, feature)
+  }
+
+  claim has_stand_in(job, figures, feature)
+
+  if feature.place is :outside(side, _)
+      and not figures.has(:outside(side))
+      and meanings.said_of(job, side) is some(likeness) {
+    prove meanings.has_own_partner(job.features.all, feature, likeness)
+    prove every other in job.features.all {
+      if meanings.are_partners(feature, other, likeness) {
+        is_visible(other, :outside(opposite_of(side)))
+      }
+    }
+  } else {
+    prove is_seen_square_on(figures, feature)
+  }
 }
