@@ -1,6 +1,9 @@
 // Chooses where to cut the object open, so that every hidden feature is exposed.
 import ./box { Axis, Plane, Side, Third }
 import ./features { Feature }
+import ./meanings { expose_everything }
+
+part lemmas/cuts
 
 // A cut through the middle tells the most, so those come first and win a tie.
 const levels: List<Third> = [1, 0, 2]
@@ -11,6 +14,8 @@ pub fn exposes(plane: Plane, feature: Feature) -> Bool {
 }
 
 fn exposes_all(cuts: [Plane], features: [Feature]) -> Bool {
+  claim result == expose_everything(cuts, features)
+
   features.all(feature => not feature.is_hidden() or cuts.any(plane => exposes(plane, feature)))
 }
 
@@ -23,17 +28,34 @@ pub fn choose_cuts(features: [Feature], drawn: [Side]) -> List<Plane> {
     }
   }
 
+  claim every other: List<Plane> {
+    if expose_everything(other, features) { result.size <= other.size }
+  }
+
+  proof small_sets_come_first()
+
   // Three parallel slices pass through every cell, so there's never a need for more.
   var best: List<Plane> = [
     Plane { axis: :depth, level: 0 },
     Plane { axis: :depth, level: 1 },
     Plane { axis: :depth, level: 2 },
   ]
-  for cuts in candidates {
+  for at, cuts in candidates {
+    invariant best.size <= 3 and expose_everything(best, features)
+    invariant every tried in candidates[..at] {
+      if expose_everything(tried, features) { best.size <= tried.size }
+    }
+
     if cuts.size > best.size { break }
     if exposes_all(cuts, features) and cost(cuts, features, drawn) < cost(best, features, drawn) {
       best = cuts
     }
+  }
+
+  prove every other: List<Plane> {
+    if expose_everything(other, features) { best.size <= other.size }
+  } by {
+    small_sets_are_tried(other, features)
   }
 
   best

@@ -181,3 +181,20 @@ pub spec fn is_called_for(features: [Feature], view: View) -> Bool {
     }
   }
 }
+
+pub spec fn expose_everything(cuts: [Plane], features: [Feature]) -> Bool {
+  every feature in features {
+    if feature.place is :inside(_) {
+      any plane in cuts { lies_in(feature, plane) }
+    }
+  }
+}
+
+pub spec fn cutaway_count(figures: FigureList) -> Int {
+  figures.all.count(figure => figure.view is :cutaway(_))
+}
+
+pub spec fn has_one_perspective(figures: FigureList) -> Bool {
+  figures.all.size >= 1
+    and every i, figure in figures.all { (figure.view is :perspective(_)) == (i == 0) }
+}

@@ -6,8 +6,9 @@ import ./features { Feature }
 import ./figures { FigureList, Surface, View }
 import ./job { Job }
 import ./meanings {
-  is_called_for, is_drawn_moved, is_enlarged, is_false_twin, is_part_of, is_plain,
-  is_seen_square_on, stands_for, is_true_twin, is_visible, must_carry_a_line, opposite_of,
+  cutaway_count, expose_everything, has_one_perspective, is_called_for, is_drawn_moved, is_enlarged,
+  is_false_twin, is_part_of, is_plain, is_seen_square_on, is_true_twin, is_visible,
+  must_carry_a_line, opposite_of, stands_for,
 }
 import ./sides { Excuse, excuse_for, has_features, is_fair }
 
@@ -67,6 +68,14 @@ pub fn plan_for(job: Job) -> Plan {
     }
   }
 
+  // No smaller set of cuts would expose all that's hidden.
+  claim every other: List<Plane> {
+    if expose_everything(other, job.features.all) { cutaway_count(result.figures) <= other.size }
+  }
+
+  // FIG. 1 is a perspective, and no other figure is.
+  claim has_one_perspective(result.figures)
+
   needed = Side.all.filter(side => excuse_for(job, side) is none)
   planes = choose_cuts(job.features.all, needed)
   marking = marking_sides(planes, needed)
@@ -112,6 +121,9 @@ fn main_figures(corner: Corner, drawn: [Side], planes: [Plane]) -> FigureList {
     if view is :moved(_) | :enlarged(_, _) { not result.has(view) }
   }
 
+  claim cutaway_count(result) <= planes.size
+  claim has_one_perspective(result)
+
   var figures = FigureList()
   figures.add(:perspective(corner))
   for side in drawn { figures.add(:outside(side)) }
@@ -138,13 +150,20 @@ fn add_details(edit figures: FigureList, features: [Feature]) {
     }
   }
 
+  claim cutaway_count(figures) == cutaway_count(old figures)
+  claim if has_one_perspective(old figures) { has_one_perspective(figures) }
+
   for feature in features {
+    invariant cutaway_count(figures) == cutaway_count(old figures)
+
     if feature.moves() and surface_with(figures, feature) is some(surface) {
       figures.add(:moved(surface))
     }
   }
 
   for feature in features {
+    invariant cutaway_count(figures) == cutaway_count(old figures)
+
     if feature.is_small and surface_with(figures, feature) is some(surface) {
       figures.add(:enlarged(surface, feature.place))
     }

@@ -87,14 +87,21 @@ test "no figure is padding" (answers: Answers) {
   figures = plan_for(job).figures.all
   for figure in figures {
     shown = job.features.all.filter(feature => figure.view.shows(feature))
+    others = figures.filter(other => other.number != figure.number).map(other => other.view)
     expect match figure.view {
       :perspective(_) => figure.number == 1
       :outside(side) => adds_something(job, side)
         or job.requested.has(side)
         or figures.any(other => other.view is :cutaway(_) and other.parent == figure.number)
       :cutaway(_) => not shown.is_empty()
-      :moved(_) => shown.any(feature => feature.moves())
-      :enlarged(_, _) => shown.any(feature => feature.is_small)
+      :moved(_) => shown.any(
+        feature => feature.moves()
+          and not others.any(view => view is :moved(_) and view.shows(feature))
+      )
+      :enlarged(_, _) => shown.any(
+        feature => feature.is_small
+          and not others.any(view => view is :enlarged(_, _) and view.shows(feature))
+      )
     }
   }
 }
