@@ -76,6 +76,10 @@ pub fn plan_for(job: Job) -> Plan {
   // FIG. 1 is a perspective, and no other figure is.
   claim has_one_perspective(result.figures)
 
+  // Every job has a plan.
+  claim never panics
+  claim terminates
+
   needed = Side.all.filter(side => excuse_for(job, side) is none)
   planes = choose_cuts(job.features.all, needed)
   marking = marking_sides(planes, needed)
