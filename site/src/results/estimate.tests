@@ -22,3 +22,15 @@ test "a rate that isn't a price is turned down" {
   expect tab.value("Price per cutaway") == "65.00"
   expect tab.texts(css(".total")) == ["290.00"]
 }
+
+test "each field sets its own kind's rate, from nothing up to the limit" {
+  tab = open_tab("/")
+  tab.click("Instant camera")
+  tab.type("Price per outside view", "1000000000")
+  tab.type("Price per cutaway", "0")
+  tab.type("Price per moved position", "0.01")
+  tab.type("Price per enlarged detail", "7.5")
+  tab.press("enter")
+  expect tab.texts(css(".subtotal")) == ["5,000,000,000.00", "0.00", "0.02", "7.50"]
+  expect tab.texts(css(".total")) == ["5,000,000,007.52"]
+}

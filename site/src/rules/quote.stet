@@ -1,6 +1,6 @@
 // What the figures cost, at the illustrator's own rates.
 import json { Json }
-import ./figures { FigureList, View }
+import ./figures { Figure, FigureList, View }
 
 pub type Money = Decimal(2)
 
@@ -36,6 +36,16 @@ fn kind_of(view: View) -> Kind {
   }
 }
 
+// This uses neither `kind_of` nor `Rates.per`, so that a slip there can't change it too.
+spec fn cents_for(view: View, rates: Rates) -> Int {
+  match view {
+    :perspective(_) | :outside(_) => rates.outside.units
+    :cutaway(_) => rates.cutaway.units
+    :moved(_) => rates.moved.units
+    :enlarged(_, _) => rates.enlarged.units
+  }
+}
+
 pub fn count_of(figures: FigureList, kind: Kind) -> Int {
   figures.all.count(figure => kind_of(figure.view) == kind)
 }
@@ -45,5 +55,19 @@ pub fn subtotal(figures: FigureList, rates: Rates, kind: Kind) -> Money {
 }
 
 pub fn total(figures: FigureList, rates: Rates) -> Money {
+  // Each figure is charged once, at the rate for its kind, and nothing else is.
+  claim result.units == figures.all.sum(figure => cents_for(figure.view, rates))
+
+  proof kinds_add_up(figures.all, rates)
   Kind.all.sum(kind => subtotal(figures, rates, kind))
+}
+
+proof fn kinds_add_up(figures: [Figure], rates: Rates) {
+  claim figures.sum(figure => cents_for(figure.view, rates))
+    == rates.outside.units * figures.count(figure => kind_of(figure.view) == :outside)
+      + rates.cutaway.units * figures.count(figure => kind_of(figure.view) == :cutaway)
+      + rates.moved.units * figures.count(figure => kind_of(figure.view) == :moved)
+      + rates.enlarged.units * figures.count(figure => kind_of(figure.view) == :enlarged)
+
+  if figures.size > 0 { kinds_add_up(figures[..figures.size - 1], rates) }
 }
