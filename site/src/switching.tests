@@ -1,4 +1,4 @@
-import test_tabs { css, open_tab }
+import test_tabs { BrowserTab, css, open_tab }
 
 with test_tabs
 
@@ -52,4 +52,22 @@ test "a file that isn't a job changes nothing" {
   tab.type(css("input[type=file]"), "other.json")
   expect tab.is_visible("That isn't a job that was saved from this page.")
   expect tab.is_visible("7 figures")
+}
+
+// Opens the sharpener's file, with one piece of its text changed.
+fn open_edited(tab: BrowserTab, piece: Str, replacement: Str) {
+  text = json.encode(examples.sharpener()).replace(piece, replacement)
+  tab.add_file("edited.json", "application/json", text.bytes)
+  tab.type(css("input[type=file]"), "edited.json")
+}
+
+test "a feature can be added to a file that has the highest numeral there is" {
+  tab = open_tab("/")
+  open_edited(tab, "26", "9223372036854775807")
+  tab.click("Inside")
+  tab.type("New feature", "fan")
+  tab.click("Add")
+  tab.reload()
+  tab.click("Inside")
+  expect tab.texts(css(".numeral")) == ["22", "24", "26", "9223372036854775807"]
 }

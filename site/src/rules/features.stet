@@ -57,19 +57,49 @@ pub fn Features.of(features: [Feature]) -> Features {
   numbered
 }
 
-// Adds the feature under the next numeral.
+// Adds the feature under the next numeral. A file can hold one so high that there's no next, and
+// then this takes the lowest that's free.
 pub fn Features.add(edit self, feature: Feature) {
-  highest = @all.last()?.numeral else object_numeral
-  @all.push(Feature { ..feature, numeral: highest + 2 })
+  // It's added as it was described, and the others stay as they were.
+  claim any at in 0..@all.size {
+    @all[at] == Feature { ..feature, numeral: @all[at].numeral } and @all.without(at) == old @all
+  }
+
+  claim never panics
+
+  var at = @all.size
+  if numeral_before(@all, at) > Int.max_value() - 2 { at = first_gap(@all) }
+  @all.insert(at, Feature { ..feature, numeral: numeral_before(@all, at) + 2 })
+}
+
+fn numeral_before(features: [Feature], at: Int) -> Int {
+  if at == 0 { object_numeral } else { features[at - 1].numeral }
+}
+
+fn first_gap(features: [Feature]) -> Size {
+  for at, feature in features {
+    invariant numeral_before(features, at) <= object_numeral + 2 * at
+
+    if feature.numeral > numeral_before(features, at) + 2 { return at }
+  }
+
+  features.size
 }
 
 // Replaces the feature that has the same numeral, if it's still there.
 pub fn Features.update(edit self, feature: Feature) {
+  claim @all
+    == (old @all).map(other => if other.numeral == feature.numeral { feature } else { other })
+
   at = @all.find_where(other => other.numeral == feature.numeral) else return
   @all[at] = feature
 }
 
 pub fn Features.remove(edit self, numeral: Int) {
+  claim every feature: Feature {
+    @all.has(feature) == (feature.numeral != numeral and old @all.has(feature))
+  }
+
   at = @all.find_where(feature => feature.numeral == numeral) else return
   _ = @all.remove(at)
 }

@@ -22,3 +22,12 @@ test "saved features that share a numeral aren't read" {
   expect json.try_decode<Features>(saved) is not none
   expect json.try_decode<Features>(saved.replace("14", "12")) is none
 }
+
+test "after the highest numeral there is, a new feature takes the lowest that's free" {
+  highest = Int.max_value() - each(0, 1)
+  saved = json.encode(Features.of([outside("lid", :top), outside("dial", :front)]))
+  var features = json.decode<Features>(saved.replace("14", "{highest}"))
+  features.add(outside("foot", :bottom))
+  features.add(outside("vent", :left))
+  expect listed(features) == ["lid 12", "foot 14", "vent 16", "dial {highest}"]
+}
