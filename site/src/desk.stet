@@ -3,14 +3,20 @@ import storage
 import extra/undo { History }
 import ./rules/box { Side }
 import ./rules/examples
+import ./rules/intake { is_sound, read_stored }
 import ./rules/job { Job }
 import ./rules/plan { plan_for }
 
 var history = History<Job>.new()
 var last_field: Text? = none
 
-live saved =
-  storage.slot("job", examples.sharpener(), area: :unsent, on.outside_change: forget_history())
+live saved = storage.slot(
+  "job",
+  examples.sharpener(),
+  from_text: read_stored,
+  area: :unsent,
+  on.outside_change: forget_history(),
+)
 
 pub live job = @saved.value
 pub live plan = plan_for(@job)
@@ -23,6 +29,7 @@ pub fn change(make_change: fn(edit Job), field: Text? = none) {
   var changed = copy @job
   make_change(edit changed)
   if changed == @job { return }
+  if not is_sound(changed) { panic("forms and files only let sound answers through") }
 
   if field is none or field != @last_field { @history.record(@job) }
   @last_field = field

@@ -1,3 +1,4 @@
+import json
 import test_tabs { css, open_tab, wait }
 
 with test_tabs
@@ -33,4 +34,21 @@ test "two tabs share the job, and neither undoes or overwrites the other's work"
   wait(1s)
   expect first.is_visible("9 figures") and second.is_visible("9 figures")
   expect first.is_disabled("Undo") and first.is_visible("Change motor 26")
+}
+
+test "a job with a blank name that the browser already holds is mended, and can be changed" {
+  tab = open_tab("/")
+  tab.store(:unsent, "job", json.encode(examples.padlock()).replace("keyway", ""))
+  tab.reload()
+  tab.click("Draw anyway: rear")
+  expect tab.texts(css(".caption")).last()
+    == "FIG. 9 is an enlarged view of area 9 of FIG. 5, showing the unnamed part."
+}
+
+test "a name that's pasted with a line break stays on one line" {
+  tab = open_tab("/")
+  tab.click("New")
+  tab.paste(css("#title"), "folding\nstool")
+  expect tab.value(css("#title")) == "folding stool"
+  expect tab.texts(css(".caption"))[0].ends_with("of the folding stool.")
 }

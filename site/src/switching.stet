@@ -1,11 +1,11 @@
 // Putting one job away and taking up another.
 import browser
-import json
 import widgets/dialog
 import widgets/toasts
 import ./desk
 import ./interview/interview
 import ./rules/examples
+import ./rules/intake
 import ./rules/job { Job }
 
 pub action start_blank() {
@@ -24,7 +24,7 @@ pub action open_file(file: File) {
   queue if running
 
   text = await Files.read_text(file)
-  if text is some(written) and json.try_decode<Job>(written) is some(opened) {
+  if text is some(written) and intake.read_file(written) is some(opened) {
     _ = await switch_to(opened)
   } else {
     toasts.show("That isn't a job that was saved from this page.", kind: :error)
@@ -33,7 +33,7 @@ pub action open_file(file: File) {
 
 pub fn save_file() {
   name = if desk.job.title.is_blank() { "job" } else { desk.job.title.trim() }
-  Files.download(File([json.encode(desk.job)], "{name}.views.json"))
+  Files.download(File([intake.write_file(desk.job)], "{name}.views.json"))
 }
 
 // The browser keeps only one job, so this asks before it replaces someone's own work.

@@ -1,3 +1,4 @@
+import json
 import test_tabs { BrowserTab, css, open_tab }
 
 with test_tabs
@@ -70,4 +71,20 @@ test "a feature can be added to a file that has the highest numeral there is" {
   tab.reload()
   tab.click("Inside")
   expect tab.texts(css(".numeral")) == ["22", "24", "26", "9223372036854775807"]
+}
+
+test "a file is refused if it holds what the forms wouldn't give" {
+  (piece, replacement) = each(
+    ("motor", ""),
+    ("motor", " "),
+    ("motor", `motor.\nFIG. 9 is free`),
+    ("pencil sharpener", `pencil\nsharpener`),
+    (`"numeral":12`, `"numeral":10`),
+    (`"numeral":12,`, ""),
+  )
+  tab = open_tab("/")
+  tab.click("Padlock")
+  open_edited(tab, piece, replacement)
+  expect tab.is_visible("That isn't a job that was saved from this page.")
+  expect tab.value(css("#title")) == "padlock"
 }

@@ -3,6 +3,7 @@ import unicode
 import ../desk
 import ../rules/box { Cell, Place, all_spots, thirds }
 import ../rules/features { Feature, Shape }
+import ../rules/intake { is_name }
 import ../rules/wording { layer_names, place_name }
 
 // `children` has the form's buttons.
@@ -17,7 +18,7 @@ pub view FeatureForm(
 
   fn submit() {
     name = unicode.trim(@draft.name)
-    @is_unnamed = name.is_empty()
+    @is_unnamed = not is_name(name)
     if not @is_unnamed { on.save(Feature { ..@draft, name }) }
   }
 
@@ -32,7 +33,7 @@ pub view FeatureForm(
         autofocus={has_focus}
       />
     </label>
-    if @is_unnamed and unicode.trim(@draft.name).is_empty() {
+    if @is_unnamed and not is_name(unicode.trim(@draft.name)) {
       <p class="danger" role="alert">"Give it a name, for the captions to use."</p>
     }
     <fieldset class="where" aria-label="Where it is">

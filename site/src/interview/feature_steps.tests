@@ -23,7 +23,7 @@ test "a tiny feature on a plain side brings in that side and an enlargement" {
 test "a feature needs a name" {
   tab = open_tab("/")
   tab.click("Sides")
-  tab.type("New feature", "  ")
+  tab.type("New feature", each("  ", "\u{200b}"))
   tab.click("Add")
   expect tab.is_visible("Give it a name, for the captions to use.")
   expect tab.count(css(".summary")) == 2

@@ -34,7 +34,7 @@ pub fn Feature.moves(self) -> Bool { @motion is not none }
 pub fn Feature.is_hidden(self) -> Bool { @place is :inside(_) }
 
 // By custom the whole object is 10, and its parts take the even numbers after that.
-const object_numeral = 10
+pub const object_numeral = 10
 
 pub type Features { pub readonly all: List<Feature> = [] }
   // No two features share a numeral.

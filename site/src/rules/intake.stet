@@ -1,0 +1,65 @@
+// What a job has to be like to get onto the desk, whether from a form, a file or the browser.
+import json
+import unicode
+import ./features { Feature, Features, object_numeral }
+import ./job { Job }
+
+// A line break would split a caption in two.
+fn is_one_line(text: Str) -> Bool { not text.has('\n') and not text.has('\r') }
+
+pub fn is_name(text: Str) -> Bool {
+  not text.is_blank() and is_one_line(text) and unicode.trim(text) == text
+}
+
+pub fn is_sound(job: Job) -> Bool {
+  is_one_line(job.title)
+    and job.features.all.all(feature => is_name(feature.name) and feature.numeral > object_numeral)
+}
+
+pub fn write_file(job: Job) -> Text { json.encode(job) }
+
+pub fn read_file(text: Str) -> Job? {
+  // No file can bring in a blank name, a line break, or a numeral that's 10 or less.
+  claim if result is some(job) {
+    not job.title.has('\n') and not job.title.has('\r') and every feature in job.features.all {
+      not feature.name.is_blank()
+        and not feature.name.has('\n')
+        and not feature.name.has('\r')
+        and feature.numeral > 10
+    }
+  }
+
+  job = try json.try_decode<Job>(text)
+  if is_sound(job) { job } else { none }
+}
+
+pub proof fn a_saved_file_opens(job: Job) {
+  require is_sound(job)
+
+  claim read_file(write_file(job)) == job
+}
+
+// An earlier version of the page opened unsound files, and kept them in the browser. That may be
+// someone's only copy, so it's mended and not refused.
+pub fn read_stored(text: Str) -> Job? {
+  claim if read_file(text) is some(job) { result == job }
+
+  job = try json.try_decode<Job>(text)
+  if is_sound(job) { job } else { mended(job) }
+}
+
+fn mended(job: Job) -> Job {
+  var features = job.features
+  for feature in job.features.all {
+    name = on_one_line(feature.name)
+    features.update(Feature { ..feature, name: if is_name(name) { name } else { "unnamed part" } })
+  }
+
+  if features.all.any(feature => feature.numeral <= object_numeral) {
+    features = Features.of(features.all)
+  }
+
+  Job { ..job, title: on_one_line(job.title), features }
+}
+
+fn on_one_line(text: Str) -> Text { unicode.trim(text.replace("\r", " ").replace("\n", " ")) }
