@@ -2,6 +2,7 @@
 import ./box { Side }
 import ./figures { Figure, View }
 import ./job { Job }
+import ./meanings { opposite_of }
 import ./plan { Omission, Plan }
 import ./sides { excuse_for, is_disputed }
 import ./wording { capitalized, listed_once, names, the }
@@ -17,6 +18,21 @@ pub fn title(view: View) -> Text {
 }
 
 pub fn caption(job: Job, plan: Plan, figure: Figure) -> Text {
+  // It begins with the figure's own number, and cites the figure that it's taken from.
+  spec own = figure.number
+  claim result.starts_with("FIG. {own} is ")
+  claim if figure.parent is some(from) {
+    match figure.view {
+      :cutaway(_) => result.starts_with(
+        "FIG. {own} is a sectional view taken along line {own}–{own} of FIG. {from},"
+      )
+      :moved(_) => result.starts_with("FIG. {own} is a view similar to FIG. {from},")
+      :enlarged(_, _) =>
+        result.starts_with("FIG. {own} is an enlarged view of area {own} of FIG. {from},")
+      else => true
+    }
+  }
+
   "FIG. {figure.number} is {description(job, plan, figure)}."
 }
 
@@ -81,6 +97,14 @@ pub fn short_reason(omission: Omission) -> Text {
 }
 
 pub fn reason(plan: Plan, omission: Omission) -> Text {
+  // A twin's reason cites the figure of its opposite side.
+  claim if omission.excuse is :twin(_) {
+    any figure in plan.figures.all {
+      figure.view == :outside(opposite_of(omission.side))
+        and result.ends_with(" FIG. {figure.number}.")
+    }
+  }
+
   side = omission.side
   :twin(likeness) = omission.excuse else return "The {side.label} carries no features."
 

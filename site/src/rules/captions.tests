@@ -1,4 +1,7 @@
 import ./examples
+import ./features { Motion }
+import ./helpers { Answers, job_with, outside }
+import ./job { Pair }
 import ./plan { plan_for }
 
 test "the padlock's captions name each parent, moving part and twin" {
@@ -27,4 +30,144 @@ test "a job with no title and nothing left out still reads well" {
   job = Job { ..Job(), requested: Side.all }
   text = as_text(job, plan_for(job))
   expect text.ends_with("FIG. 7 is a bottom plan view of the invention.\n")
+}
+
+// The tests below word each caption and reason again, without the code's own phrases or helpers.
+table side_words(side: Side) -> (Str, Str, Side) {
+  :front  => ("front", "elevation", :rear)
+  :rear   => ("rear", "elevation", :front)
+  :right  => ("right side", "elevation", :left)
+  :left   => ("left side", "elevation", :right)
+  :top    => ("top", "plan", :bottom)
+  :bottom => ("bottom", "plan", :top)
+}
+
+table moved_words(motion: Motion) -> Str {
+  :opens    => "open"
+  :slides   => "slid out"
+  :turns    => "turned"
+  :presses  => "pressed"
+  :detaches => "removed"
+}
+
+fn in_a_series(phrases: [Text]) -> Text {
+  distinct = Set.of(phrases)
+  var series = "", remaining = distinct.size
+  for phrase in distinct {
+    remaining -= 1
+    series += phrase + match remaining {
+      0 => ""
+      1 => " and "
+      else => ", "
+    }
+  }
+
+  series
+}
+
+fn number_of(plan: Plan, side: Side) -> Int? {
+  plan.figures.all.find_where(figure => figure.view == :outside(side)).map(at => at + 1)
+}
+
+fn expected_description(job: Job, plan: Plan, figure: Figure) -> Text {
+  shown = job.features.all.filter(feature => figure.view.shows(feature))
+  parts = in_a_series(shown.map(feature => "the {feature.name}"))
+  (own, from) = (figure.number, figure.parent else 0)
+
+  match figure.view {
+    :perspective(corner) => {
+      depth = if corner.is_rear { "rear" } else { "front" }
+      height = if corner.is_bottom { "bottom" } else { "top" }
+      width = if corner.is_left { "left" } else { "right" }
+      "a {depth}, {height} and {width} side perspective view of the gadget"
+    }
+    :outside(side) => {
+      (name, kind, opposite) = side_words(side)
+      start = "a {name} {kind} view of the gadget"
+      if number_of(plan, opposite) is not none or job.features.on(opposite).is_empty() {
+        return start
+      }
+
+      is_mirrored = job.pair(side.axis).likeness == :mirrored
+      relation = if is_mirrored { "a mirror image thereof" } else { "identical thereto" }
+      "{start}, the {side_words(opposite).0} being {relation}"
+    }
+    :cutaway(_) => "a sectional view taken along line {own}–{own} of FIG. {from}, showing {parts}"
+    :moved(_) => {
+      moves = shown.filter_map(feature => "the {feature.name} {moved_words(try feature.motion)}")
+      "a view similar to FIG. {from}, with {in_a_series(moves)}"
+    }
+    :enlarged(_, _) => "an enlarged view of area {own} of FIG. {from}, showing {parts}"
+  }
+}
+
+fn expected_reason(job: Job, plan: Plan, side: Side) -> Text {
+  (name, _, opposite) = side_words(side)
+  if job.features.on(side).is_empty() { return "The {name} carries no features." }
+  is_mirrored = job.pair(side.axis).likeness == :mirrored
+  relation = if is_mirrored { "a mirror image of" } else { "identical to" }
+  "The {name} is {relation} the {side_words(opposite).0}, "
+    + "and each of its features has a partner in FIG. {number_of(plan, opposite) else 0}."
+}
+
+test "the list has a caption for each figure, and a reason for each other side" (answers: Answers) {
+  job = answers.named_job()
+  plan = plan_for(job)
+  var expected: List<Text> = ["BRIEF DESCRIPTION OF THE DRAWINGS", ""]
+  for at, figure in plan.figures.all {
+    expected.push("FIG. {at + 1} is {expected_description(job, plan, figure)}.")
+  }
+
+  left_out = Side.all.filter(side => number_of(plan, side) is none)
+  if not left_out.is_empty() { expected += ["", "VIEWS LEFT OUT", ""] }
+  expected += left_out.map(side => expected_reason(job, plan, side))
+  expect as_text(job, plan) == "{expected.join("\n")}\n"
+}
+
+test "the client reads of every part that's hidden, tiny or moving" (answers: Answers) {
+  job = answers.named_job()
+  text = as_text(job, plan_for(job))
+  for feature in job.features.all {
+    mentions = text.lines().filter(line => line.contains("the {feature.name}"))
+    if feature.is_hidden() { expect mentions.any(line => line.contains("sectional view")) }
+    if feature.is_small { expect mentions.any(line => line.contains("enlarged view")) }
+    if feature.motion is some(motion) {
+      expect text.contains("{feature.name} {moved_words(motion)}")
+    }
+  }
+}
+
+test "a plain side that nobody asked for has a remark, and each remark is true" (answers: Answers) {
+  job = answers.named_job()
+  plan = plan_for(job)
+  for figure in plan.figures.all {
+    :outside(side) = figure.view else continue
+    said = remark(job, plan, figure)
+    if is_disputed(job, side) {
+      expect said == "It doesn't match the {side_words(side_words(side).2).0}."
+    } else if job.features.on(side).is_empty() and not job.requested.has(side) {
+      expect said == "It's only drawn to carry a section line."
+      expect plan.figures.all.any(
+        other => other.view is :cutaway(_) and other.parent == figure.number
+      )
+    } else {
+      expect said is none
+    }
+  }
+}
+
+test "with three pairs of twins, FIG. 1 is taken from the far corner, and says why" {
+  twins = Pair { likeness: :mirrored }
+  job = Job {
+    ..job_with(Side.all.map(side => outside("pip", side))),
+    depth: twins,
+    width: twins,
+    height: twins,
+  }
+
+  plan = plan_for(job)
+  expect caption(job, plan, plan.figures.all[0])
+    == "FIG. 1 is a rear, bottom and left side perspective view of the gadget."
+  expect remark(job, plan, plan.figures.all[0])
+    == "Taken from this corner to show the features on the rear, the left side and the bottom."
 }

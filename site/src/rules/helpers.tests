@@ -42,3 +42,16 @@ pub fn Answers.job(self) -> Job {
 
   job
 }
+
+// None of these is part of another, or of a caption's own words.
+const part_names: List<Text> = ["knob", "screw", "latch", "gear", "écrou"]
+
+// The same job, with names that the form would accept, and that often repeat.
+pub fn Answers.named_job(self) -> Job {
+  features = @features.map(((feature, is_alone)) => {
+    name = part_names[feature.name.size % part_names.size]
+    (Feature { ..feature, name }, is_alone)
+  })
+
+  Answers { ..self, features }.job()
+}
