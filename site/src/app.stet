@@ -11,7 +11,10 @@ import ./results/coverage { Coverage }
 import ./results/disputes { Disputes }
 import ./results/estimate { Estimate }
 import ./results/figure_list { Captions, LeftOut }
+import ./results/printer { BrowserPrinter, Printer }
 import ./toolbar { Toolbar }
+
+with Printer = BrowserPrinter {}
 
 const config = site.Config { base: "./" }
 

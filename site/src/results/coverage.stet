@@ -20,7 +20,8 @@ fn line_for(feature: Feature) -> Line {
 }
 
 pub view Coverage() {
-  var query = data_table.Query { page_size: 200 }
+  // All the rows are on one page of the table, since no other would be printed.
+  var query = data_table.Query { page_size: 0xffff_ffff }
   live columns = [
     data_table.column("name", "Feature", cell_class: "wrap"),
     data_table.column("numeral", "Numeral"),
@@ -45,6 +46,5 @@ pub view Coverage() {
       empty="No features have been added yet."
       class="coverage"
     />
-    if @table.page_count > 1 { <data_table.Footer table={@table}/> }
   </section>
 }

@@ -4,6 +4,7 @@ import widgets/toasts
 import ../desk
 import ../rules/captions
 import ../rules/figures { Figure }
+import ./printer { Printer }
 
 action copy_list() {
   skip if running
@@ -23,7 +24,9 @@ pub view Captions() {
         <button class="small" on.click={copy_list()}>
           <Icon name={icons.copy_icon}/>"Copy as text"
         </button>
-        <button class="small" on.click={Window.print()}><Icon name={icons.printer}/>"Print"</button>
+        <button class="small" on.click={Printer.print()}>
+          <Icon name={icons.printer}/>"Print"
+        </button>
       </div>
     </header>
     <ol>

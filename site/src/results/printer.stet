@@ -1,0 +1,10 @@
+// A test can't see the browser's print dialog, so it's behind a port.
+pub port Printer {
+  print()
+}
+
+pub data BrowserPrinter {}
+
+pub BrowserPrinter is Printer {
+  fn print(self) { Window.print() }
+}
