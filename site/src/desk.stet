@@ -37,11 +37,13 @@ pub fn change(make_change: fn(edit Job), field: Text? = none) {
 }
 
 pub fn step_back() {
+  @saved.read_again()
   var earlier = copy @job
   if @history.undo(edit earlier) { restore(earlier) }
 }
 
 pub fn step_forward() {
+  @saved.read_again()
   var later = copy @job
   if @history.redo(edit later) { restore(later) }
 }

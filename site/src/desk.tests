@@ -52,3 +52,16 @@ test "a name that's pasted with a line break stays on one line" {
   expect tab.value(css("#title")) == "folding stool"
   expect tab.texts(css(".caption"))[0].ends_with("of the folding stool.")
 }
+
+// A tab that's frozen in the background doesn't hear what the others save.
+test "a tab that has missed another's work doesn't undo, redo or write over it" {
+  tab = open_tab("/")
+  tab.click("Draw anyway: rear")
+  tab.type(css("#title"), "sharpener")
+  tab.click("Undo")
+  newer = Job { ..examples.sharpener(), title: "mill" }
+  tab.store(:unsent, "job", json.encode(newer), is_heard: false)
+  tab.click(each("Undo", "Redo", "Draw anyway: bottom"))
+  tab.reload()
+  expect tab.value(css("#title")) == "mill"
+}
