@@ -1,4 +1,9 @@
+import json
 import test_tabs { css, open_tab }
+import ./rules/captions { caption, reason }
+import ./rules/helpers { Answers }
+import ./rules/plan { plan_for }
+import ./rules/quote { Rates }
 
 with test_tabs
 
@@ -100,4 +105,42 @@ test "random use never panics, and leaves the figures numbered in order" {
   captions = tab.texts(css(".caption"))
   expect not captions.is_empty()
   for i, caption in captions { expect caption.starts_with("FIG. {i + 1} is ") }
+}
+
+// No claim covers a view, so this reads the page back, and compares it with what's been proved.
+test "any job's page has its captions, reasons, features and price" (
+  answers: Answers,
+  rates: Rates,
+) {
+  set_time_limit(120s)
+  job = answers.named_job()
+  plan = plan_for(job)
+  figures = plan.figures.all
+  tab = open_tab("/")
+  tab.store(:unsent, "job", json.encode(job))
+  tab.store(:local, "rates", json.encode(rates))
+
+  expect tab.texts(css(".tile:not(.left-out) b")) == figures.map(it => "FIG. {it.number}")
+  expect tab.texts(css(".caption")) == figures.map(it => caption(job, plan, it))
+  expect tab.texts(css(".reason")) == plan.omissions.map(it => reason(plan, it))
+
+  rows = tab.texts(css(".coverage tbody tr"))
+  for at, feature in job.features.all {
+    numbers = figures.filter(it => it.view.shows(feature)).map(it => "{it.number}")
+    expect rows[at].starts_with("{feature.name} {feature.numeral} ")
+    expect rows[at].ends_with(". {numbers.join(", ")}")
+  }
+
+  cents = [
+    rates.outside.units * figures.count(it => it.view is :perspective(_) | :outside(_)),
+    rates.cutaway.units * figures.count(it => it.view is :cutaway(_)),
+    rates.moved.units * figures.count(it => it.view is :moved(_)),
+    rates.enlarged.units * figures.count(it => it.view is :enlarged(_, _)),
+  ]
+  expect tab.texts(css(".subtotal")).map(it => in_cents(it)) == cents
+  expect tab.texts(css(".total")).map(it => in_cents(it)) == [cents.sum()]
+}
+
+fn in_cents(price: Str) -> Int {
+  price.replace(",", "").replace(".", "").to_int() else panic("that isn't a price")
 }
