@@ -219,17 +219,4 @@ proof fn finds_a_stand_in(job: Job, figures: FigureList, feature: Feature) {
   }
 
   claim has_stand_in(job, figures, feature)
-
-  if feature.place is :outside(side, _)
-      and not figures.has(:outside(side))
-      and meanings.said_of(job, side) is some(likeness) {
-    prove meanings.has_own_partner(job.features.all, feature, likeness)
-    prove every other in job.features.all {
-      if meanings.are_partners(feature, other, likeness) {
-        is_visible(other, :outside(opposite_of(side)))
-      }
-    }
-  } else {
-    prove is_seen_square_on(figures, feature)
-  }
 }

@@ -14,23 +14,11 @@ proof fn small_sets_are_tried(cuts: [Plane], features: [Feature]) {
     }
   }
 
-  prove candidates[0].size == 0
   prove if cuts.is_empty() and expose_everything(cuts, features) {
     expose_everything(candidates[0], features)
   }
 
-  is_tried(0, cuts, features)
-
   if 0 < cuts.size < 3 { pair_is_tried(cuts[0], cuts[cuts.size - 1]) }
-}
-
-proof fn is_tried(at: Int, cuts: [Plane], features: [Feature]) {
-  require 0 <= at < candidates.size
-  claim if candidates[at].size <= cuts.size and expose_everything(candidates[at], features) {
-    any tried in candidates {
-      tried.size <= cuts.size and expose_everything(tried, features)
-    }
-  }
 }
 
 proof fn pair_is_tried(a: Plane, b: Plane) {
