@@ -32,40 +32,86 @@ rules.
 - **A plain side is left out,** unless it's needed to carry a section line.
 - **Parts that move in one view share a figure,** and so do tiny parts in one spot. On a side that's
   left out, it's the partner that's drawn moved or enlarged.
+- **A job file is refused** if a feature's name is blank or has spaces around it, a name or the
+  title has a line break, or a numeral is 10 or less. If the browser already holds such a job, it's
+  mended instead: a blank name becomes "unnamed part", and a bad numeral renumbers all the features.
+- **A new feature's numeral** is the highest plus 2. If that would overflow, it fills the first gap.
 
 ## What's proved
 
-These hold of the plan for every job.
+These hold of the plan for every job. Planning always ends, and never panics.
 
 - Every feature is visible in at least one figure. "Visible" means that the figure faces the
   feature's side, or cuts through its place inside.
 - Each side is either drawn or listed as left out, and never both.
 - A side is left out as a mirror image, or as identical, only if you said that it is, every feature
-  on it and on its opposite has a partner, and the opposite is drawn.
+  on it and on its opposite has a partner of its own, and the opposite is drawn. So two screws in
+  one spot need two in the other.
 - A side is left out as plain only if it has no features.
+- A side that's marked "Draw anyway" is drawn, and so are two that are said to match and don't.
+- Of two sides that are said to match and do, the rear, left or bottom is left out unless you ask
+  for it.
+- Apart from a request or a mismatch, a plain side is only drawn for a section line that no other
+  side in the plan could carry.
+- Each tiny part is enlarged and each moving part is drawn moved, or its partner is if its side is
+  left out. Every enlarged view shows a tiny part, and every moved view a moving one.
+- No smaller set of cuts would expose every hidden part. FIG. 1 is the only perspective.
 - Figure numbers run from 1 without gaps, and no view is listed twice.
 - Every cutaway refers to an earlier outside view that sees the cut edge on. Every enlarged or moved
   view refers to the earlier figure of its side or cut.
-- No two features share a reference numeral.
+
+These are proved too.
+
+- The estimate's total charges each figure once, at the rate for its kind.
+- A caption begins with its figure's number, and that of a cutaway, moved or enlarged view cites its
+  parent's. The reason for leaving out a matching side cites the figure of its opposite.
+- No two features share a reference numeral. Adding, changing or removing one leaves the others as
+  they were, and finding a numeral for a new one never overflows.
+- No file opens with a blank feature name, a line break in a name or the title, or a numeral of 10
+  or less. The text that's saved for a job which meets the rules for files reads back as that job.
+
+### Where the proofs stop
+
+- They're about the functions in rules/. None says what the page passes to those, or what it draws.
+- Words such as "visible" and "partner" are defined in rules/meanings.stet, which calls none of the
+  code that chooses sides, cuts or details. It shares two things with that code: Stet's own way of
+  comparing names, and the one-line `FigureList.has`. It also relies on `Side.spot_of` for which way
+  round each side is seen, which is tested against the camera.
+- A feature counts as visible even if others crowd its spot.
+- The total number of figures isn't claimed to be the least possible.
+- Apart from planning and adding a feature, a claim only covers the calls that return. That the
+  captions and the estimate don't panic is tested.
+
+## What's checked at run time
+
+Each change to the open job is checked against the rules for files before it's kept, and one that
+broke them would be dropped with an error.
 
 ## What's only tested
 
-- That the set is small. On generated jobs, the number of cuts equals the least that a search of all
-  512 sets finds, and every figure has a purpose. The total isn't claimed to be the least possible.
-- That each tiny part is enlarged, and each moving part is drawn moved.
-- That one feature can't be the partner of two.
-- That each sketch labels just the features that the proofs call visible, puts them in the right
-  places, and marks section lines and enlarged areas on their parents.
-- The captions, the reasons, the table of features and the estimate.
-- All that the page shows and does, including undo, files, two tabs at once and a phone's width.
+On generated jobs:
 
-Printing isn't tested.
+- The words of the captions, the reasons and the copied list, against a second wording of them, and
+  the remarks on sides.
+- That no moved or enlarged view only repeats what others show.
+- That each sketch labels just the features that the proofs call visible, and marks section lines
+  and enlarged areas on their parents.
+- That the page shows the plan's captions, reasons, table of features, subtotals and total.
+- That giving each stray feature a partner ends a mismatch, and that mending a stored job makes it
+  valid and changes nothing but its names and numerals.
+
+On fixed jobs:
+
+- Which of several equally small sets of cuts is chosen, and where things go in a sketch.
+- The rest of what the page shows and does, including undo, files, two tabs and a phone's width.
+- That Print asks for the dialog, and that the print styles keep every result, hide the interview
+  and the buttons, and fit the width of A4. The dialog itself and page breaks aren't tested.
 
 ## The code
 
 | In site/src | |
 |-|-|
-| rules/ | The job, the plan and the captions, with all the claims. Start at plan.stet. |
+| rules/ | The job, its files, the plan, the captions and the price, with all the claims. Start at plan.stet. |
 | drawing/ | Turns a view into lines and labels. Like the rules, it has no vars or views. |
 | interview/, board/, results/ | The three parts of the page. |
 | desk.stet, switching.stet | The open job, its history, and changing to another. |
