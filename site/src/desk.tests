@@ -65,3 +65,18 @@ test "a tab that has missed another's work doesn't undo, redo or write over it" 
   tab.reload()
   expect tab.value(css("#title")) == "mill"
 }
+
+test "an answer about one job's vent doesn't replace the shackle of the job that followed it" {
+  tab = open_tab("/")
+  tab.click("Motion")
+  tab.store(:unsent, "job", json.encode(examples.padlock()), is_heard: false)
+  tab.type("How vent 16 moves", "Turns")
+  expect tab.is_visible("How shackle 16 moves")
+}
+
+test "New doesn't replace someone's own work unasked, just because this tab shows an example" {
+  tab = open_tab("/")
+  tab.store(:unsent, "job", json.encode(Job { ..Job(), title: "stool" }), is_heard: false)
+  tab.click("New")
+  expect tab.value(css("#title")) == "stool"
+}
