@@ -1,5 +1,5 @@
 import json
-import test_tabs { css, open_tab, wait }
+import test_tabs { BrowserTab, css, open_tab, wait }
 
 with test_tabs
 
@@ -79,4 +79,66 @@ test "New doesn't replace someone's own work unasked, just because this tab show
   tab.store(:unsent, "job", json.encode(Job { ..Job(), title: "stool" }), is_heard: false)
   tab.click("New")
   expect tab.value(css("#title")) == "stool"
+}
+
+// Gets ready to give an answer, and then gives it once `meanwhile` has happened.
+fn give_answer(tab: BrowserTab, answer: Answer, meanwhile: fn()) {
+  tab.click(answer.step)
+  match answer {
+    :add => tab.type("New feature", "fan")
+    :rename => {
+      tab.click("Change motor 26")
+      tab.type("Name", "engine")
+    }
+    :partner => tab.click("The right and left sides are identical")
+    :open_file => tab.add_file("bare.json", "application/json", json.encode(Job()).bytes)
+    else => {}
+  }
+
+  meanwhile()
+  match answer {
+    :title => tab.paste(css("#title"), "s")
+    :width => tab.type("Width", "4")
+    :add => tab.click("Add")
+    :rename => tab.click("Save")
+    :remove => tab.click("Remove helical cutter 22")
+    :likeness => tab.click("The top and bottom are identical")
+    :partner => tab.click("Make 18 match 16")
+    :motion => tab.type("How vent 16 moves", "Turns")
+    :draw_anyway => tab.click("Draw anyway: rear")
+    :start_blank => tab.click("New")
+    :open_example => tab.click("Instant camera")
+    :open_file => tab.type(css("input[type=file]"), "bare.json")
+  }
+}
+
+// Every way of changing the job.
+table Answer   | step: Str {
+  title        | "Object"
+  width        | "Object"
+  add          | "Inside"
+  rename       | "Inside"
+  remove       | "Inside"
+  likeness     | "Matches"
+  partner      | "Matches"
+  motion       | "Motion"
+  draw_anyway  | "Object"
+  start_blank  | "Object"
+  open_example | "Object"
+  open_file    | "Object"
+}
+
+test "an answer only ever changes the job that the person was looking at" {
+  unseen = json.encode(Job { ..examples.padlock(), title: "bicycle lock" })
+  tab = open_tab("/")
+  give_answer(tab, each(Answer.all), () => tab.store(:unsent, "job", unseen, is_heard: false))
+  expect tab.stored(:unsent, "job") == unseen
+  expect tab.texts(css(".caption"))[0].ends_with("of the bicycle lock.")
+}
+
+test "each of those answers is taken if the job is still the one that's shown" {
+  tab = open_tab("/")
+  var before: Text? = none
+  give_answer(tab, each(Answer.all), () => before = tab.stored(:unsent, "job"))
+  expect tab.stored(:unsent, "job") != before
 }
