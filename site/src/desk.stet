@@ -1,6 +1,7 @@
 // The job that's open, with its history, and the plan that follows from it.
 import storage
 import extra/undo { History }
+import widgets/toasts
 import ./rules/box { Side }
 import ./rules/examples
 import ./rules/intake { is_sound, read_stored }
@@ -24,26 +25,39 @@ pub live can_undo = @history.can_undo()
 pub live can_redo = @history.can_redo()
 
 // A run of changes to the same `field`, such as the letters of a title, is undone as one step.
-pub fn change(make_change: fn(edit Job), field: Text? = none) {
-  @saved.read_again()
+// Returns false, and changes nothing, if the page was showing a job that's out of date.
+pub fn change(make_change: fn(edit Job), field: Text? = none) -> ignorable Bool {
+  if catch_up() { return false }
   var changed = copy @job
   make_change(edit changed)
-  if changed == @job { return }
+  if changed == @job { return true }
   if not is_sound(changed) { panic("forms and files only let sound answers through") }
 
   if field is none or field != @last_field { @history.record(@job) }
   @last_field = field
   @saved.set(changed)
+  true
+}
+
+// A tab that's frozen can miss what another saves, and what's then done in it was meant for the old
+// job, whose numerals may now stand for other features. Returns true if it had missed something.
+fn catch_up() -> Bool {
+  shown = copy @job
+  @saved.read_again()
+  if @job == shown { return false }
+
+  toasts.show("Another tab has changed the job. Look it over, and try again.", kind: :warning)
+  true
 }
 
 pub fn step_back() {
-  @saved.read_again()
+  if catch_up() { return }
   var earlier = copy @job
   if @history.undo(edit earlier) { restore(earlier) }
 }
 
 pub fn step_forward() {
-  @saved.read_again()
+  if catch_up() { return }
   var later = copy @job
   if @history.redo(edit later) { restore(later) }
 }

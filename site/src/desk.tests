@@ -134,6 +134,17 @@ test "an answer only ever changes the job that the person was looking at" {
   give_answer(tab, each(Answer.all), () => tab.store(:unsent, "job", unseen, is_heard: false))
   expect tab.stored(:unsent, "job") == unseen
   expect tab.texts(css(".caption"))[0].ends_with("of the bicycle lock.")
+  expect tab.is_visible("Another tab has changed the job. Look it over, and try again.")
+}
+
+test "what was typed in a tab that was out of date is still there to try again" {
+  newer = json.encode(Job { ..examples.sharpener(), title: "mill" })
+  (answer, button, name) = each((Answer.add, "Add", "the fan"), (:rename, "Save", "the engine"))
+  tab = open_tab("/")
+  give_answer(tab, answer, () => tab.store(:unsent, "job", newer, is_heard: false))
+  wait(1s)
+  tab.click(button)
+  expect tab.has_text(css(".caption"), name) and tab.has_text(css(".caption"), "the mill")
 }
 
 test "each of those answers is taken if the job is still the one that's shown" {

@@ -46,7 +46,7 @@ fn switch_to(next: Job) -> Bool {
     }
   }
 
-  desk.change(it => it = next)
+  if not desk.change(it => it = next) { return false }
   interview.start_over()
   true
 }

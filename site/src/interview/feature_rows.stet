@@ -7,7 +7,7 @@ import ./feature_form { FeatureForm }
 
 pub view FeatureRows(listed: [Feature], empty: Str, edit draft: Feature) {
   fn add(feature: Feature) {
-    desk.change(job => job.features.add(feature))
+    if not desk.change(job => job.features.add(feature)) { return }
     @draft = Feature { name: "", place: feature.place }
   }
 
@@ -29,8 +29,7 @@ view Row(feature: Feature) {
   var draft = feature
 
   fn save(changed: Feature) {
-    @is_editing = false
-    desk.change(job => job.features.update(changed))
+    if desk.change(job => job.features.update(changed)) { @is_editing = false }
   }
 
   <li>
