@@ -1,5 +1,5 @@
 import json
-import test_tabs { BrowserTab, css, open_tab }
+import test_tabs { BrowserTab, css, open_tab, wait }
 
 with test_tabs
 
@@ -24,6 +24,18 @@ test "someone's own work is only replaced if they agree, and Undo brings it back
   expect tab.value(css("#title")) == "padlock"
   tab.click("Undo")
   expect tab.value(css("#title")) == "stool"
+}
+
+test "the warning doesn't promise an Undo that another tab would take away" {
+  (first, second) = (open_tab("/"), open_tab("/"))
+  first.type(css("#title"), "stool")
+  first.click("New")
+  expect first.has_text(css("dialog"), "until you leave the page or make a change in another tab.")
+  first.click("Replace")
+  wait(1s)
+  second.type(css("#title"), "ladder")
+  wait(1s)
+  expect first.is_disabled("Undo")
 }
 
 test "a slider reshapes the box, and its moves are undone together" {
