@@ -40,7 +40,8 @@ pub fn save_file() {
 fn switch_to(next: Job) -> Bool {
   is_own_work = desk.job != Job() and not examples.all().has(desk.job)
   if is_own_work {
-    detail = "To keep it, save it to a file first. Undo can bring it back until you leave the page."
+    detail = "To keep it, save it to a file first. Undo can bring it back, "
+      + "but only until you leave the page or make a change in another tab."
     if not await dialog.confirm("Replace this job?", detail: detail, accept: "Replace") {
       return false
     }
