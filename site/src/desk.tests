@@ -153,3 +153,10 @@ test "each of those answers is taken if the job is still the one that's shown" {
   give_answer(tab, each(Answer.all), () => before = tab.stored(:unsent, "job"))
   expect tab.stored(:unsent, "job") != before
 }
+
+test "a stored job that can't be read isn't swapped for the example without a word" {
+  tab = open_tab("/")
+  tab.store(:unsent, "job", json.encode(examples.padlock()).first_bytes(100))
+  tab.reload()
+  expect tab.has_text(css("main"), "The job that this browser kept couldn't be read")
+}

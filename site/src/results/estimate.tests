@@ -34,3 +34,10 @@ test "each field sets its own kind's rate, from nothing up to the limit" {
   expect tab.texts(css(".subtotal")) == ["5,000,000,000.00", "0.00", "0.02", "7.50"]
   expect tab.texts(css(".total")) == ["5,000,000,007.52"]
 }
+
+test "stored rates that can't be read aren't swapped for the samples without a word" {
+  tab = open_tab("/")
+  tab.store(:local, "rates", `{"outside":"1`)
+  tab.reload()
+  expect tab.has_text(css("main"), "Your rates couldn't be read")
+}
