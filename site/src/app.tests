@@ -1,5 +1,5 @@
 import json
-import test_tabs { css, open_tab }
+import test_tabs { BrowserTab, TabStorageArea, css, open_tab }
 import ./rules/captions { caption, reason }
 import ./rules/helpers { Answers }
 import ./rules/plan { plan_for }
@@ -105,6 +105,30 @@ test "random use never panics, and leaves the figures numbered in order" {
   captions = tab.texts(css(".caption"))
   expect not captions.is_empty()
   for i, caption in captions { expect caption.starts_with("FIG. {i + 1} is ") }
+}
+
+test "whatever the page has stored, it says so if that's been cut short, until it's replaced" {
+  tab = open_tab("/")
+  give_answers(tab)
+  area = each(TabStorageArea.unsent, TabStorageArea.local)
+  keys = tab.stored_keys(area)
+  expect not keys.is_empty()
+  for key in keys {
+    text = tab.stored(area, key) else panic("the key was just listed")
+    for size in [0, 1, text.size / 2, text.size - 1] {
+      tab.store(area, key, text.first_bytes(size))
+      tab.reload()
+      expect tab.count(css(".alert"), showing: "couldn't be read") == 1
+      give_answers(tab)
+      expect tab.count(css(".alert")) == 0
+    }
+  }
+}
+
+fn give_answers(tab: BrowserTab) {
+  tab.type(css("#title"), "x")
+  tab.type("Price per cutaway", "7")
+  tab.press("enter")
 }
 
 // No claim covers a view, so this reads the page back, and compares it with what's been proved.
