@@ -43,6 +43,12 @@ view Page() {
     <main>
       <Interview/>
       <div class="results">
+        if desk.is_unreadable {
+          <p class="alert warning" role="alert">
+            "The job that this browser kept couldn't be read, so this is an example. "
+            "If you saved yours as a file, open that."
+          </p>
+        }
         <Disputes/>
         <Board/>
         <Captions/>

@@ -20,6 +20,7 @@ live saved = storage.slot(
 )
 
 pub live job = @saved.value
+pub live is_unreadable = @saved.is_unreadable
 pub live plan = plan_for(@job)
 pub live can_undo = @history.can_undo()
 pub live can_redo = @history.can_redo()

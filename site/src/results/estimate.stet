@@ -16,6 +16,9 @@ pub view Estimate() {
       <h2 id="estimate-title">"Estimate"</h2>
       <b class="total">{shown(total(desk.plan.figures, @rates.value))}</b>
     </header>
+    if @rates.is_unreadable {
+      <p class="alert warning" role="alert">"Your rates couldn't be read, so these are samples."</p>
+    }
     <div class="kinds">
       for kind in Kind.all {
         <div class="kind">
