@@ -41,3 +41,12 @@ test "stored rates that can't be read aren't swapped for the samples without a w
   tab.reload()
   expect tab.has_text(css("main"), "Your rates couldn't be read")
 }
+
+test "a rate in the millions isn't cut off" {
+  set_time_limit(120s)
+  tab = open_tab("/")
+  tab.type("Price per cutaway", "1500000")
+  tab.press("enter")
+  tab.reload()
+  expect not tab.overflows_horizontally("Price per cutaway")
+}
