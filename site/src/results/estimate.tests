@@ -50,3 +50,23 @@ test "a rate in the millions isn't cut off" {
   tab.reload()
   expect not tab.overflows_horizontally("Price per cutaway")
 }
+
+test "the whole of any rate shows, and what's printed is the rate that's charged" {
+  set_time_limit(120s)
+  tab = open_tab("/")
+  for kind in Kind.all { tab.type("Price per {kind.one}", "1000000000") }
+  tab.press("enter")
+  tab.reload()
+  for width in [360, 700, 1050, 1280] {
+    tab.resize(width, 800)
+    expect not tab.overflows_horizontally(css("html, .kind, .kind input"))
+  }
+
+  // The browser's own Print command doesn't wait for a field to be finished.
+  tab.type("Price per cutaway", each("12", "$12"))
+  tab.resize(700, 1000)
+  tab.set_printing(true)
+  expect tab.texts(css(".kind > :nth-child(2)")) == List.filled(4, Text("at 1,000,000,000.00 each"))
+  expect tab.texts(css(".total")) == ["7,000,000,000.00"]
+  expect not tab.overflows_horizontally(css("html, .kind"))
+}
