@@ -112,6 +112,10 @@ h2 { font-family: var(--font-heading); }
   .masthead, .interview, .results { padding-inline: 0.9rem; }
 }
 
+@media screen {
+  .print-only { display: none; }
+}
+
 @media print {
   .interview, .toolbar, .screen-only, button.small, button.link { display: none; }
   .masthead, .results { padding-inline: 0; }

@@ -26,11 +26,13 @@ pub view Estimate() {
           <span>
             "at "
             <input
+              class="screen-only"
               aria-label="Price per {kind.one}"
               inputmode="decimal"
               value={@rates.value.per(kind)}
               on.change={set_rate(kind, value)}
             />
+            <span class="print-only">{shown(@rates.value.per(kind))}</span>
             " each"
           </span>
           <span class="subtotal">{shown(subtotal(desk.plan.figures, @rates.value, kind))}</span>

@@ -63,10 +63,14 @@ test "the whole of any rate shows, and what's printed is the rate that's charged
   }
 
   // The browser's own Print command doesn't wait for a field to be finished.
-  tab.type("Price per cutaway", each("12", "$12"))
+  highest = "1,000,000,000.00"
+  (typed, charged, sum) =
+    each(("12", "12.00", "6,000,000,012.00"), ("$12", highest, "7,000,000,000.00"))
+  tab.type("Price per cutaway", typed)
   tab.resize(700, 1000)
   tab.set_printing(true)
-  expect tab.texts(css(".kind > :nth-child(2)")) == List.filled(4, Text("at 1,000,000,000.00 each"))
-  expect tab.texts(css(".total")) == ["7,000,000,000.00"]
+  expect tab.texts(css(".kind > :nth-child(2)"))
+    == [highest, charged, highest, highest].map(rate => "at {rate} each")
+  expect tab.texts(css(".total")) == [sum]
   expect not tab.overflows_horizontally(css("html, .kind"))
 }
