@@ -34,6 +34,20 @@ test "mirrored sides aren't identical, and different sides are both drawn" {
   expect tab.is_visible("FIG. 4 Left side") and tab.count(css(".alert")) == 0
 }
 
+test "a doubled space, which the page doesn't show, doesn't part a feature from its partner" {
+  tab = open_tab("/")
+  tab.click("Sides")
+  for (side, name) in [("Right", "strap lug"), ("Left", "strap  lug")] {
+    tab.click(side)
+    tab.type("New feature", name)
+    tab.press("enter")
+  }
+
+  tab.click("Matches")
+  expect tab.texts(css(".verdict p")) == ["Every feature has a partner."]
+  expect tab.is_visible("7 figures")
+}
+
 test "a part that moves doesn't match one that stays put" {
   tab = open_tab("/")
   tab.click("Motion")
