@@ -111,9 +111,10 @@ pub spec fn are_partners(a: Feature, b: Feature, likeness: Likeness) -> Bool {
   face_each_other(a.place, b.place, likeness) and are_alike(a, b)
 }
 
+// Names are alike if they have the same words, whatever their case or the gaps between them.
 spec fn are_alike(a: Feature, b: Feature) -> Bool {
   (a.shape, a.is_small, a.motion) == (b.shape, b.is_small, b.motion)
-    and unicode.name_key(a.name) == unicode.name_key(b.name)
+    and unicode.words(unicode.name_key(a.name)) == unicode.words(unicode.name_key(b.name))
 }
 
 // Mirror images are at the two ends of a pin that's pushed straight through the box.

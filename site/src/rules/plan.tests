@@ -68,8 +68,9 @@ fn looks_of(job: Job, side: Side, is_flipped: Bool = false) -> List<Text> {
       if side is :top | :bottom { row = 2 - row } else { column = 2 - column }
     }
 
+    name = unicode.name_key(unicode.words(feature.name).join(" "))
     look = "{feature.shape.name} {feature.is_small} {feature.motion?.name else "still"}"
-    seen.push("{column} {row} {look} {unicode.name_key(feature.name)}")
+    seen.push("{column} {row} {look} {name}")
   }
 
   seen.sorted()

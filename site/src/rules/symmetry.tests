@@ -1,5 +1,5 @@
 import ./box { Side, Spot }
-import ./helpers { inside, outside, small, turning }
+import ./helpers { gaps, inside, outside, small, turning }
 
 fn strays(features: [Feature], axis: Axis, likeness: Likeness) -> List<Int> {
   unmatched(Features.of(features).all, axis, likeness).map(feature => feature.numeral)
@@ -30,6 +30,14 @@ test "partners agree in name, shape, size and motion" {
     turning(left),
   ] {
     expect strays([right, other], :width, :mirrored) == [12, 14]
+  }
+}
+
+test "partners' names need the same words, however they're spaced" {
+  (gap, right) = (each(gaps), outside("strap lug", :right))
+  expect strays([right, outside("strap{gap}lug", :left)], :width, :mirrored) == []
+  for other in ["straplug", "lug{gap}strap", "strap{gap}lug{gap}2"] {
+    expect strays([right, outside(other, :left)], :width, :mirrored) == [12, 14]
   }
 }
 
