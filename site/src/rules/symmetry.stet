@@ -33,7 +33,7 @@ spec fn cell_behind(side: Side, spot: Spot) -> Cell {
 }
 
 fn have_same_name(a: Feature, b: Feature) -> Bool {
-  unicode.name_key(a.name) == unicode.name_key(b.name)
+  unicode.words(unicode.name_key(a.name)) == unicode.words(unicode.name_key(b.name))
 }
 
 fn look_alike(a: Feature, b: Feature) -> Bool {
