@@ -50,6 +50,15 @@ test "the copied list has the captions and the reasons that the page shows" {
       + "VIEWS LEFT OUT\n\n{reasons.join("\n")}\n"
 }
 
+test "a title that's pasted with a soft line break is copied on one line" {
+  tab = open_tab("/")
+  tab.click("New")
+  tab.paste(css("#title"), "folding\u{b}stool\u{a0}")
+  tab.click("Copy as text")
+  expect tab.copied()?.lines()[2]
+    == "FIG. 1 is a front, top and right side perspective view of the folding stool."
+}
+
 test "every step fits a phone, even with a very long name" {
   set_time_limit(120s)
   tab = open_tab("/")
