@@ -1,6 +1,6 @@
 import ./examples
-import ./features { Motion }
-import ./helpers { Answers, job_with, outside }
+import ./features { Feature, Features, Motion }
+import ./helpers { Answers, gaps, job_with, outside }
 import ./job { Pair }
 import ./plan { plan_for }
 
@@ -122,6 +122,24 @@ test "the list has a caption for each figure, and a reason for each other side" 
   if not left_out.is_empty() { expected += ["", "VIEWS LEFT OUT", ""] }
   expected += left_out.map(side => expected_reason(job, plan, side))
   expect as_text(job, plan) == "{expected.join("\n")}\n"
+}
+
+// The list for this job, when its title and every second name have `gap` between their words.
+fn list_with_gap(job: Job, gap: Str) -> Text {
+  features = job.features.all.map(feature => {
+    between = if feature.numeral % 4 == 0 { gap } else { " " }
+    Feature { ..feature, name: "the{between}big{between}{feature.name}" }
+  })
+
+  spaced = Job { ..job, title: "{gap}new{gap}gadget{gap}", features: Features.of(features) }
+  as_text(spaced, plan_for(spaced))
+}
+
+test "the list reads the same, whatever is between the words that were typed" (answers: Answers) {
+  job = answers.named_job()
+  plain = list_with_gap(job, " ")
+  expect plain.contains(" view of the new gadget.\n")
+  for gap in gaps { expect list_with_gap(job, gap) == plain }
 }
 
 test "the client reads of every part that's hidden, tiny or moving" (answers: Answers) {
