@@ -37,7 +37,7 @@ pub fn caption(job: Job, plan: Plan, figure: Figure) -> Text {
 }
 
 fn description(job: Job, plan: Plan, figure: Figure) -> Text {
-  object = if job.title.is_blank() { "the invention" } else { the(job.title.trim()) }
+  object = if job.title.is_blank() { "the invention" } else { the(job.title) }
   shown = job.features.all.filter(feature => figure.view.shows(feature))
   number = figure.number
 

@@ -1,12 +1,15 @@
 // English for places and for lists of things.
+import unicode
 import ./box { Axis, Place, Side, Spot }
 import ./features { Feature }
 import ./symmetry { Likeness }
 
-// Puts "the" before a name, unless someone has typed an article of their own.
-pub fn the(name: Str) -> Text {
-  (first_word, rest) = name.cut(' ')
-  has_article = rest is not none and first_word.lower_ascii() is "the" | "a" | "an"
+// Puts "the" before a name, unless someone has typed an article of their own. Its words get
+// one plain space between them, since pasted text can have gaps that would break a caption's line.
+pub fn the(typed: Str) -> Text {
+  words = unicode.words(typed)
+  name = words.join(" ")
+  has_article = words.size > 1 and words[0].lower_ascii() is "the" | "a" | "an"
   if has_article { name } else { "the {name}" }
 }
 
