@@ -43,3 +43,18 @@ test "the circle of an enlarged area is round the tiny feature" {
   start = strokes.filter(it => it.ink == :marking)[0].points[0]
   expect (start.x.round(), start.y.round()) == (53.0, -35.0)
 }
+
+fn distance(a: Point, b: Point) -> F64 {
+  step = a.plus(b, times: -1.0)
+  (step.x * step.x + step.y * step.y).sqrt()
+}
+
+test "an area's number isn't written inside the circle next to it" {
+  job = job_with([small(outside("pin", :front, 1, 1)), small(outside("clip", :front, 2, 1))])
+  figures = plan_for(job).figures
+  labels = marked_sketch(job, figures, figures.all[1]).labels
+
+  // The pin's circle is in the middle of the paper, and is 35 units across.
+  clip_area = labels.first_where(label => label.text == "4") else panic("FIG. 4 isn't marked")
+  expect distance(clip_area.at, Point {}) > 17.7
+}
