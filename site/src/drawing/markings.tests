@@ -1,5 +1,7 @@
+import ../rules/box { Axis, Side, all_spots, thirds }
 import ../rules/helpers { Answers, inside, job_with, outside, small }
 import ../rules/plan { plan_for }
+import ./sketch { Stroke }
 
 fn marks(sketch: Sketch) -> List<Text> {
   sketch.labels.filter(label => label.ink == :marking).map(label => label.text)
@@ -57,4 +59,36 @@ test "an area's number isn't written inside the circle next to it" {
   // The pin's circle is in the middle of the paper, and is 35 units across.
   clip_area = labels.first_where(label => label.text == "4") else panic("FIG. 4 isn't marked")
   expect distance(clip_area.at, Point {}) > 17.7
+}
+
+// A circle is measured from its middle, and a section line from its nearer end.
+fn distance_to(mark: Stroke, point: Point) -> F64 {
+  (first, half_way) = (mark.points[0], mark.points[mark.points.size / 2])
+  if mark.points.size == 2 {
+    return min(distance(first, point), distance(half_way, point))
+  }
+
+  distance(Point {}.plus(first.plus(half_way), times: 0.5), point)
+}
+
+test "each number is nearest to its own circle or line, on a box of any shape" {
+  // Every area of the front is enlarged, and three parallel cuts are marked on another side.
+  pins = all_spots.map(it => small(outside("pin", :front, it.column, it.row)))
+  gears = all_spots.flat_map(it => thirds.map(back => inside("gear", it.column, it.row, back)))
+  var job = job_with(pins + gears + [outside("dial", each(Side.right, Side.top))])
+  for axis in Axis.all { job.pair(axis).distance = each(4, 7, 10) }
+
+  figures = plan_for(job).figures
+  for figure in figures.all {
+    sketch = marked_sketch(job, figures, figure)
+    drawn = sketch.strokes.filter(it => it.ink == :marking)
+    children = figures.all.filter(it => it.parent == figure.number)
+    expect drawn.size == children.size
+    for at, child in children {
+      for label in sketch.labels {
+        if label.ink != :marking or label.text != "{child.number}" { continue }
+        expect drawn.min_by(mark => distance_to(mark, label.at)) == drawn[at]
+      }
+    }
+  }
 }
