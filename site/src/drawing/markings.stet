@@ -30,7 +30,8 @@ fn mark_section(edit sketch: Sketch, side: Panel, cut: Panel, number: Int) {
   sight = Point {}.plus(sketch.camera.flatten(cut.camera().outward()), times: -1.0)
   along = Point(sight.y, sight.x)
   reach = (along.x.abs() * side.width + along.y.abs() * side.height) * sketch.scale / 2.0 + 11.0
-  ends = [-reach, reach].map(far => sketch.on_paper(cut.middle).plus(along, times: far))
+  middle = sketch.on_paper(cut.middle)
+  ends = [-reach, reach].map(far => middle.plus(along, times: far))
 
   sketch.draw(:marking, ends)
   for end in ends {
@@ -42,7 +43,11 @@ fn mark_section(edit sketch: Sketch, side: Panel, cut: Panel, number: Int) {
       neck.plus(along, times: -2.2),
       tip,
     ])
-    sketch.write(:marking, end.plus(sight, times: -8.0), number)
+  }
+
+  // The number goes beyond each end, since there's no room between two cuts on a thin box.
+  for way in [-1.0, 1.0] {
+    sketch.write(:marking, middle.plus(along, times: way * (reach + 6.0)), number)
   }
 }
 
@@ -50,5 +55,7 @@ fn mark_area(edit sketch: Sketch, panel: Panel, middle: Point, number: Int) {
   center = sketch.on_paper(panel.locate(middle))
   radius = room_on(panel) * sketch.scale / 2.0
   sketch.draw(:marking, arc(center, radius))
-  sketch.write(:marking, center.plus(Point(-1.0, 0.0), times: radius + 7.0), number)
+
+  // Neighboring circles touch, so the number goes in the corner that this one leaves free.
+  sketch.write(:marking, center.plus(Point(-0.9, 0.9), times: radius), number)
 }
