@@ -119,6 +119,7 @@ h2 { font-family: var(--font-heading); }
 @media print {
   .interview, .toolbar, .screen-only, button.small, button.link { display: none; }
   .masthead, .results { padding-inline: 0; }
+  .results > section > header { break-after: avoid; }
   .results .coverage { margin-inline: 0; padding-inline: 0; }
   .coverage td.wrap { overflow-wrap: anywhere; }
 }
