@@ -1,5 +1,7 @@
 import ./box { Cell }
-import ./helpers { inside, outside, turning }
+import ./helpers { inside, job_with, outside, turning }
+import ./job { Job }
+import ./plan { plan_for }
 
 expect choose_cuts([outside("dial", :front)], [:front]) == []
 
@@ -50,4 +52,52 @@ test "no smaller set of cuts exposes everything" (parts: List<(Cell, Bool)>, dra
   })
 
   expect choose_cuts(features, drawn).size == fewest_cuts(parts.map(part => part.0))
+}
+
+// Whether a set of planes, with a bit for each, passes through all of these parts.
+fn reaches(bits: Int, parts: [(Cell, Bool)]) -> Bool {
+  parts.all(
+    ((cell, _)) => [cell.across, 3 + cell.down, 6 + cell.back].any(bit => has_bit(bits, bit))
+  )
+}
+
+fn has_bit(bits: Int, bit: Int) -> Bool { (bits >> bit) % 2 == 1 }
+
+fn size_of(bits: Int) -> Int { List.filled_by(9, bit => has_bit(bits, bit)).count(it => it) }
+
+// The fewest moved views and extra sides that go with a set of planes.
+fn fewest_extras(bits: Int, parts: [(Cell, Bool)], drawn: [Side]) -> Int {
+  moving = parts.filter(part => part.1)
+  var moved = 9
+  for redrawn in 0..512 {
+    if (redrawn & bits) == redrawn and reaches(redrawn, moving) {
+      moved = min(moved, size_of(redrawn))
+    }
+  }
+
+  // One extra side can carry the lines of cuts across two axes, and it takes two for all three.
+  axes = [Axis.width, Axis.height, Axis.depth]
+  unmarked =
+    [0, 1, 2].count(at => (bits >> (3 * at)) % 8 != 0 and drawn.all(side => side.axis == axes[at]))
+  moved + [0, 1, 1, 2][unmarked]
+}
+
+test "no other set of as few cuts takes fewer figures" (parts: List<(Cell, Bool)>, side: Side?) {
+  drawn = Side.all.filter(it => it == side)
+  hidden = parts.map(((cell, moves)) => Feature {
+    name: "part",
+    place: :inside(cell),
+    motion: if moves { :turns } else { none },
+  })
+
+  cuts = fewest_cuts(parts.map(part => part.0))
+  var extras = 9
+  for bits in 0..512 {
+    if size_of(bits) == cuts and reaches(bits, parts) {
+      extras = min(extras, fewest_extras(bits, parts, drawn))
+    }
+  }
+
+  job = Job { ..job_with(hidden), requested: drawn }
+  expect plan_for(job).figures.all.size == 1 + drawn.size + cuts + extras
 }
