@@ -20,6 +20,22 @@ It's written in Stet, whose pages are experimental. It has only been tried in Ch
 are schematic, and the captions are drafts that haven't been checked against any patent office's
 rules.
 
+## Questions for the owner
+
+- **Should the fewest figures come before the fewest cuts?** The cuts come first now. Once in a
+  while, one more cut would save two other figures, so that a job of 7 would take 6.
+- **Should a crowded spot be enlarged?** Only a tiny part is now. With five or six features in one
+  spot, their numerals overlap in the sketch, though each still counts as visible.
+- **Should like parts share an enlarged view?** Four tiny screws in four corners now take four.
+- **Should areas be lettered?** An area takes its figure's number, so in a long job one sketch can
+  have both an area 12 and a part 12, which differ only in type and color.
+- **Is the "A" of "A button" an article?** A name that begins with "a", "an" or "the" gets no "the"
+  in a caption, so this one has to be typed as "the A button".
+- **Should Next warn of an unfinished form?** A feature that was typed but not added stays in its
+  form and isn't counted. A change to a feature that wasn't saved is dropped.
+- **Should the page say when it has mended a stored job?** It doesn't now, even if the numerals
+  change. Only a job that came from a hand-edited file is renumbered.
+
 ## Where the brief was silent
 
 - **A partner doesn't count as showing a feature.** When a side is left out as a mirror image, the
@@ -27,14 +43,21 @@ rules.
 - **Only opposite sides can match.** Neighboring sides are both drawn, even on a round object.
 - **Positions are in thirds.** A side has nine spots and the inside has 27, each of which can hold
   several features. A cutaway shows only the hidden parts in the third that it passes through.
-- **Partners** have the same name (in any case), outline, size and motion, in corresponding spots.
-  If two sides are said to match and don't, both are drawn, and the page says why.
+- **Partners** have the same name (in any case or spacing), outline, size and motion, in
+  corresponding spots. If two sides are said to match and don't, both are drawn, and the page says
+  why.
 - **A plain side is left out,** unless it's needed to carry a section line.
 - **Parts that move in one view share a figure,** and so do tiny parts in one spot. On a side that's
   left out, it's the partner that's drawn moved or enlarged.
 - **A job file is refused** if a feature's name is blank or has spaces around it, a name or the
-  title has a line break, or a numeral is 10 or less. If the browser already holds such a job, it's
+  title has a newline, or a numeral is 10 or less. If the browser already holds such a job, it's
   mended instead: a blank name becomes "unnamed part", and a bad numeral renumbers all the features.
+- **A caption has one space between words,** whatever was typed or pasted there, even a word
+  processor's soft line break.
+- **If the stored job or rates can't be read,** the page says so, and shows the samples.
+- **Tabs share the one job.** Undo goes back up to 1,000 changes, but not past a reload or a change
+  in another tab. A tab that has missed such a change turns down the next answer, and shows the
+  newer job.
 - **A new feature's numeral** is the highest plus 2. If that would overflow, it fills the first gap.
 
 ## What's proved
@@ -67,18 +90,18 @@ These are proved too.
   parent's. The reason for leaving out a matching side cites the figure of its opposite.
 - No two features share a reference numeral. Adding, changing or removing one leaves the others as
   they were, and finding a numeral for a new one never overflows.
-- No file opens with a blank feature name, a line break in a name or the title, or a numeral of 10
-  or less. The text that's saved for a job which meets the rules for files reads back as that job.
+- No file opens with a blank feature name, a newline in a name or the title, or a numeral of 10 or
+  less. The text that's saved for a job which meets the rules for files reads back as that job.
 
 ### Where the proofs stop
 
 - They're about the functions in rules/. None says what the page passes to those, or what it draws.
 - Words such as "visible" and "partner" are defined in rules/meanings.stet, which calls none of the
-  code that chooses sides, cuts or details. It shares two things with that code: Stet's own way of
-  comparing names, and the one-line `FigureList.has`. It also relies on `Side.spot_of` for which way
-  round each side is seen, which is tested against the camera.
+  code that chooses sides, cuts or details. It shares two things with that code: Stet's own ways of
+  ignoring case and spacing in names, and the one-line `FigureList.has`. It also relies on
+  `Side.spot_of` for which way round each side is seen, which is tested against the camera.
 - A feature counts as visible even if others crowd its spot.
-- The total number of figures isn't claimed to be the least possible.
+- The total number of figures isn't always the least possible.
 - Apart from planning and adding a feature, a claim only covers the calls that return. That the
   captions and the estimate don't panic is tested.
 
@@ -92,7 +115,8 @@ broke them would be dropped with an error.
 On generated jobs:
 
 - The words of the captions, the reasons and the copied list, against a second wording of them, and
-  the remarks on sides.
+  the remarks on sides. That no other kind of space or line break in a name changes the list.
+- That no other set of as few cuts would take fewer figures.
 - That no moved or enlarged view only repeats what others show.
 - That each sketch labels just the features that the proofs call visible, and marks section lines
   and enlarged areas on their parents.
@@ -102,8 +126,9 @@ On generated jobs:
 
 On fixed jobs:
 
-- Which of several equally small sets of cuts is chosen, and where things go in a sketch.
-- The rest of what the page shows and does, including undo, files, two tabs and a phone's width.
+- Which of several equally good sets of cuts is chosen, and where things go in a sketch.
+- The rest of what the page shows and does, including undo, files, two tabs, damaged storage and a
+  phone's width.
 - That Print asks for the dialog, and that the print styles keep every result, hide the interview
   and the buttons, and fit the width of A4. The dialog itself and page breaks aren't tested.
 
