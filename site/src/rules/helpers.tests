@@ -16,8 +16,18 @@ pub fn small(feature: Feature) -> Feature { Feature { ..feature, is_small: true 
 pub fn turning(feature: Feature) -> Feature { Feature { ..feature, motion: :turns } }
 
 // What can stand between two words when they're typed, or pasted from a document.
-pub const gaps: List<Text> =
-  [" ", "  ", "\t", "\u{b}", "\u{c}", "\u{85}", "\u{a0}", "\u{2028}", "\u{2029}", "\u{3000}"]
+pub const gaps: List<Text> = [
+  " ",
+  "  ",
+  "\t",
+  "\u{b}",
+  "\u{c}",
+  "\u{85}",
+  "\u{a0}",
+  "\u{2028}",
+  "\u{2029}",
+  "\u{3000}",
+]
 
 pub fn job_with(features: [Feature]) -> Job {
   Job { title: "gadget", features: Features.of(features) }
