@@ -20,22 +20,6 @@ It's written in Stet, whose pages are experimental. It has only been tried in Ch
 are schematic, and the captions are drafts that haven't been checked against any patent office's
 rules.
 
-## Questions for the owner
-
-- **Should the fewest figures come before the fewest cuts?** The cuts come first now. Once in a
-  while, one more cut would save two other figures, so that a job of 7 would take 6.
-- **Should a crowded spot be enlarged?** Only a tiny part is now. With five or six features in one
-  spot, their numerals overlap in the sketch, though each still counts as visible.
-- **Should like parts share an enlarged view?** Four tiny screws in four corners now take four.
-- **Should areas be lettered?** An area takes its figure's number, so in a long job one sketch can
-  have both an area 12 and a part 12, which differ only in type and color.
-- **Is the "A" of "A button" an article?** A name that begins with "a", "an" or "the" gets no "the"
-  in a caption, so this one has to be typed as "the A button".
-- **Should Next warn of an unfinished form?** A feature that was typed but not added stays in its
-  form and isn't counted. A change to a feature that wasn't saved is dropped.
-- **Should the page say when it has mended a stored job?** It doesn't now, even if the numerals
-  change. Only a job that came from a hand-edited file is renumbered.
-
 ## Where the brief was silent
 
 - **A partner doesn't count as showing a feature.** When a side is left out as a mirror image, the
@@ -43,6 +27,7 @@ rules.
 - **Only opposite sides can match.** Neighboring sides are both drawn, even on a round object.
 - **Positions are in thirds.** A side has nine spots and the inside has 27, each of which can hold
   several features. A cutaway shows only the hidden parts in the third that it passes through.
+- **The fewest cuts come first,** even where one more cut would save two other figures.
 - **Partners** have the same name (in any case or spacing), outline, size and motion, in
   corresponding spots. If two sides are said to match and don't, both are drawn, and the page says
   why.
@@ -52,6 +37,9 @@ rules.
 - **A job file is refused** if a feature's name is blank or has spaces around it, a name or the
   title has a newline, or a numeral is 10 or less. If the browser already holds such a job, it's
   mended instead: a blank name becomes "unnamed part", and a bad numeral renumbers all the features.
+  The page gives no notice of that.
+- **A name that begins with "a", "an" or "the"** gets no "the" in a caption. So "A button" is read
+  as having an article, and has to be typed as "the A button".
 - **A caption has one space between words,** whatever was typed or pasted there, even a word
   processor's soft line break.
 - **If the stored job or rates can't be read,** the page says so, and shows the samples.
