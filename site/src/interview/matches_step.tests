@@ -58,3 +58,12 @@ test "a part that moves doesn't match one that stays put" {
   expect tab.texts(css(".caption"))[5] == "FIG. 6 is a view similar to FIG. 3, with the vent open."
   expect tab.is_visible("7 figures")
 }
+
+test "the camera's warning says which side the port is on, and where its partner goes" {
+  tab = open_tab("/")
+  tab.click("Instant camera")
+  tab.click("Matches")
+  expect tab.texts(css(".stray p")) == [
+    "The charging port 22 on the left side has no partner. It needs one on the right side, lower right.",
+  ]
+}
