@@ -1,4 +1,7 @@
 import test_tabs { css, open_tab }
+import ../rules/box { Side }
+import ../rules/helpers { job_with, outside }
+import ../rules/intake { write_file }
 
 with test_tabs
 
@@ -66,4 +69,29 @@ test "the camera's warning says which side the port is on, and where its partner
   expect tab.texts(css(".stray p")) == [
     "The charging port 22 on the left side has no partner. It needs one on the right side, lower right.",
   ]
+}
+
+// The last two are where the partner of a feature at the upper left has to be.
+table stray_words(side: Side) -> (Str, Str, Str) {
+  :front  => ("front", "rear, upper right", "rear, upper left")
+  :rear   => ("rear", "front, upper right", "front, upper left")
+  :right  => ("right side", "left side, upper right", "left side, upper left")
+  :left   => ("left side", "right side, upper right", "right side, upper left")
+  :top    => ("top", "bottom, lower left", "bottom, upper left")
+  :bottom => ("bottom", "top, lower left", "top, upper left")
+}
+
+test "every warning gives the feature's own side, and then its partner's place" {
+  (side, likeness) = (each(Side.all), each(Likeness.all))
+  (name, subject) = each(("pin", "The pin"), ("a pin", "A pin"))
+  var job = job_with([outside(name, side, 0, 0)])
+  job.pair(side.axis).likeness = likeness
+  tab = open_tab("/")
+  tab.store(:unsent, "job", write_file(job))
+  tab.click("Matches")
+
+  (own, mirrored, identical) = stray_words(side)
+  wanted = if likeness == :mirrored { mirrored } else { identical }
+  expect tab.texts(css(".stray p"))
+    == ["{subject} 12 on the {own} has no partner. It needs one on the {wanted}."]
 }
