@@ -48,10 +48,14 @@ view Stray(feature: Feature, likeness: Likeness) {
     desk.change(job => give_partner(edit job.features, feature, likeness))
   }
 
+  :outside(side, _) = feature.place else return
   wanted = partner_place(feature.place, likeness) else return
 
   <div class="stray">
-    <p>"No partner for {the(feature.name)} {feature.numeral} on the {place_name(wanted)}."</p>
+    <p>
+      "{capitalized(the(feature.name))} {feature.numeral} on the {side.label} has no partner. "
+      "It needs one on the {place_name(wanted)}."
+    </p>
     <button class="small" on.click={mend()}>
       if near_miss(desk.job.features.all, feature, likeness) is some(other) {
         "Make {other.numeral} match {feature.numeral}"

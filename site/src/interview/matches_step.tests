@@ -19,8 +19,9 @@ test "a stray feature brings back a mirrored side, until it's given a partner" {
   expect tab.texts(css(".alert")) == [dispute]
 
   tab.click("See why")
-  expect tab.texts(css(".stray p"))
-    == ["No partner for the socket 28 on the right side, lower right."]
+  expect tab.texts(css(".stray p")) == [
+    "The socket 28 on the left side has no partner. It needs one on the right side, lower right.",
+  ]
   tab.click("Add a partner for 28")
   expect tab.is_visible("Every feature has a partner.") and tab.count(css(".alert")) == 0
   expect tab.is_visible("No left side view Mirrors right")
