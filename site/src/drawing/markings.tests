@@ -92,3 +92,11 @@ test "each number is nearest to its own circle or line, on a box of any shape" {
     }
   }
 }
+
+test "a long job's sketch doesn't have both an area 12 and a part 12" {
+  pins = all_spots.map(it => small(outside("pin {it.column} {it.row}", :front, it.column, it.row)))
+  job = job_with(pins + [outside("dial", :top)])
+  figures = plan_for(job).figures
+  expect figures.all.size == 12
+  expect marked_sketch(job, figures, figures.all[1]).labels.count(it => it.text == "12") == 1
+}
