@@ -1,5 +1,6 @@
 import ../rules/box { Axis, Side, all_spots, thirds }
-import ../rules/helpers { Answers, inside, job_with, outside, small }
+import ../rules/captions { caption }
+import ../rules/helpers { Answers, inside, job_with, outside, small, tiny_everywhere }
 import ../rules/plan { plan_for }
 import ./sketch { Stroke }
 
@@ -99,4 +100,40 @@ test "a long job's sketch doesn't have both an area 12 and a part 12" {
   figures = plan_for(job).figures
   expect figures.all.size == 12
   expect marked_sketch(job, figures, figures.all[1]).labels.count(it => it.text == "12") == 1
+}
+
+// What an enlarged view's caption calls its area.
+fn area_in(words: Str) -> Text {
+  rest = words.cut_text(" of area ").1 else panic("the caption names no area")
+  rest.cut(' ').0
+}
+
+fn expect_areas_to_be_told_apart(job: Job) {
+  plan = plan_for(job)
+  var taken = Set.of(job.features.all.map(it => "{it.numeral}"))
+  for figure in plan.figures.all {
+    if figure.view is :cutaway(_) { taken.add("{figure.number}") }
+  }
+
+  for parent in plan.figures.all {
+    areas = plan.figures.all
+      .filter(it => it.view is :enlarged(_, _) and it.parent == parent.number)
+      .map(it => area_in(caption(job, plan, it)))
+    found = marks(marked_sketch(job, plan.figures, parent))
+    for area in areas {
+      expect found.count(text => text == area) == 1
+      expect not taken.has(area)
+      taken.add(area)
+    }
+  }
+}
+
+test "the name of an area in its caption is on its parent, and means nothing else" (
+  answers: Answers,
+) {
+  expect_areas_to_be_told_apart(answers.job())
+}
+
+test "that holds even if every place is enlarged" {
+  expect_areas_to_be_told_apart(job_with(tiny_everywhere()))
 }

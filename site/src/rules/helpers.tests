@@ -1,4 +1,4 @@
-import ./box { Cell, Side, Spot, Third }
+import ./box { Cell, Side, Spot, Third, all_spots, thirds }
 import ./features { Feature, Features }
 import ./job { Job, Pair }
 import ./symmetry
@@ -14,6 +14,14 @@ pub fn inside(name: Str, across: Third, down: Third, back: Third) -> Feature {
 pub fn small(feature: Feature) -> Feature { Feature { ..feature, is_small: true } }
 
 pub fn turning(feature: Feature) -> Feature { Feature { ..feature, motion: :turns } }
+
+// A tiny part in each of the 27 places inside, and then in the 54 outside. No two are alike.
+pub fn tiny_everywhere() -> List<Feature> {
+  hidden = all_spots.flat_map(it => thirds.map(back => inside("", it.column, it.row, back)))
+  seen = Side.all.flat_map(side => all_spots.map(it => outside("", side, it.column, it.row)))
+  parts = hidden + seen
+  List.filled_by(parts.size, at => Feature { ..parts[at], name: "pin {at}", is_small: true })
+}
 
 // What can stand between two words when they're typed, or pasted from a document.
 pub const gaps: List<Text> = [
