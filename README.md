@@ -34,6 +34,8 @@ rules.
 - **A plain side is left out,** unless it's needed to carry a section line.
 - **Parts that move in one view share a figure,** and so do tiny parts in one spot. On a side that's
   left out, it's the partner that's drawn moved or enlarged.
+- **Enlarged areas are lettered** in figure order, through the whole job: A to Z, then AA, AB and so
+  on. A section line takes its figure's number.
 - **A job file is refused** if a feature's name is blank or has spaces around it, a name or the
   title has a newline, or a numeral is 10 or less. If the browser already holds such a job, it's
   mended instead: a blank name becomes "unnamed part", and a bad numeral renumbers all the features.
@@ -76,6 +78,8 @@ These are proved too.
 - The estimate's total charges each figure once, at the rate for its kind.
 - A caption begins with its figure's number, and that of a cutaway, moved or enlarged view cites its
   parent's. The reason for leaving out a matching side cites the figure of its opposite.
+- No two areas have the same letters, and an enlarged view's caption gives its own. That the
+  parent's sketch has the same ones is only tested.
 - No two features share a reference numeral. Adding, changing or removing one leaves the others as
   they were, and finding a numeral for a new one never overflows.
 - No file opens with a blank feature name, a newline in a name or the title, or a numeral of 10 or

@@ -16,7 +16,7 @@ test "the page opens on a worked example" {
     "FIG. 4 is a top plan view of the electric pencil sharpener.",
     "FIG. 5 is a sectional view taken along line 5–5 of FIG. 2, showing the helical cutter, the stop switch and the motor.",
     "FIG. 6 is a view similar to FIG. 2, with the shavings drawer slid out.",
-    "FIG. 7 is an enlarged view of area 7 of FIG. 5, showing the stop switch.",
+    "FIG. 7 is an enlarged view of area A of FIG. 5, showing the stop switch.",
   ]
   expect tab.texts(css(".shown"))[..3] == [
     "12 pencil opening 14 shavings drawer 18 vent 20 ready light",
@@ -36,7 +36,7 @@ test "drawing a side anyway renumbers the figures after it, and can be taken bac
   tab.click("Draw anyway: rear")
   after = tab.texts(css(".caption"))
   expect after[2] == "FIG. 3 is a rear elevation view of the electric pencil sharpener."
-  expect after[7] == "FIG. 8 is an enlarged view of area 8 of FIG. 6, showing the stop switch."
+  expect after[7] == "FIG. 8 is an enlarged view of area A of FIG. 6, showing the stop switch."
   tab.click("Only if needed: rear")
   expect tab.texts(css(".caption")) == before
 }

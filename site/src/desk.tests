@@ -42,7 +42,7 @@ test "a job with a blank name that the browser already holds is mended, and can 
   tab.reload()
   tab.click("Draw anyway: rear")
   expect tab.texts(css(".caption")).last()
-    == "FIG. 9 is an enlarged view of area 9 of FIG. 5, showing the unnamed part."
+    == "FIG. 9 is an enlarged view of area A of FIG. 5, showing the unnamed part."
 }
 
 test "a name that's pasted with a line break stays on one line" {

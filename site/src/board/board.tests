@@ -21,7 +21,7 @@ test "the board has a tile for each figure and each side that's left out" {
 
 test "the sketches carry their numerals, the section line and the enlarged area" {
   tab = open_tab("/")
-  by_figure = ["12 14 18 20", "12 14 5 5", "16", "20", "22 24 26 7", "12 14", "24"]
+  by_figure = ["12 14 18 20", "12 14 5 5", "16", "20", "22 24 26 A", "12 14", "24"]
   expect tab.texts(css(".tile:not(.left-out) text")).join(" ") == by_figure.join(" ")
   expect tab.count(css(".middle .ink-plane")) == 1
   expect tab.count(css(".middle .ink-phantom")) == 3

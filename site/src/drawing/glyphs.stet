@@ -62,7 +62,7 @@ pub fn Glyph.label(self, edit sketch: Sketch) {
   start = sketch.on_paper(@panel.locate(@middle))
   reach = @radius * sketch.scale
   sketch.draw(:leader, [0.7 * reach, reach + 5.0].map(far => start.plus(direction, times: far)))
-  sketch.write(:numeral, start.plus(direction, times: reach + 12.0), @feature.numeral)
+  sketch.write(:numeral, start.plus(direction, times: reach + 12.0), "{@feature.numeral}")
 }
 
 // Adds the moved position in phantom lines.

@@ -1,5 +1,6 @@
 // What a parent figure shows of the figures that are taken from it: a section line for each
 // cutaway, and a circle round each area that's enlarged.
+import ../rules/areas { area_letters }
 import ../rules/figures { Figure, FigureList }
 import ../rules/job { Job }
 import ./glyphs { middle_on, room_on }
@@ -18,7 +19,7 @@ pub fn marked_sketch(job: Job, figures: FigureList, figure: Figure) -> Sketch {
 
     if child.view is :enlarged(surface, place) {
       panel = Panel(surface, size)
-      mark_area(edit sketch, panel, middle_on(panel, place), child.number)
+      mark_area(edit sketch, panel, middle_on(panel, place), area_letters(figures, child))
     }
   }
 
@@ -47,15 +48,15 @@ fn mark_section(edit sketch: Sketch, side: Panel, cut: Panel, number: Int) {
 
   // The number goes beyond each end, since there's no room between two cuts on a thin box.
   for way in [-1.0, 1.0] {
-    sketch.write(:marking, middle.plus(along, times: way * (reach + 6.0)), number)
+    sketch.write(:marking, middle.plus(along, times: way * (reach + 6.0)), "{number}")
   }
 }
 
-fn mark_area(edit sketch: Sketch, panel: Panel, middle: Point, number: Int) {
+fn mark_area(edit sketch: Sketch, panel: Panel, middle: Point, letters: Str) {
   center = sketch.on_paper(panel.locate(middle))
   radius = room_on(panel) * sketch.scale / 2.0
   sketch.draw(:marking, arc(center, radius))
 
-  // Neighboring circles touch, so the number goes in the corner that this one leaves free.
-  sketch.write(:marking, center.plus(Point(-0.9, 0.9), times: radius), number)
+  // Neighboring circles touch, so the letters go in the corner that this one leaves free.
+  sketch.write(:marking, center.plus(Point(-0.9, 0.9), times: radius), letters)
 }

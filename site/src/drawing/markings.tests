@@ -8,6 +8,10 @@ fn marks(sketch: Sketch) -> List<Text> {
   sketch.labels.filter(label => label.ink == :marking).map(label => label.text)
 }
 
+fn mark_of(figures: FigureList, child: Figure) -> Text {
+  if child.view is :enlarged(_, _) { area_letters(figures, child) } else { "{child.number}" }
+}
+
 test "each cutaway and enlargement is marked on its parent, and nowhere else" (answers: Answers) {
   job = answers.job()
   figures = plan_for(job).figures
@@ -20,7 +24,7 @@ test "each cutaway and enlargement is marked on its parent, and nowhere else" (a
         else => 0
       }
 
-      expect found.count(text => text == "{child.number}") == wanted
+      expect found.count(text => text == mark_of(figures, child)) == wanted
     }
   }
 }
@@ -52,13 +56,13 @@ fn distance(a: Point, b: Point) -> F64 {
   (step.x * step.x + step.y * step.y).sqrt()
 }
 
-test "an area's number isn't written inside the circle next to it" {
+test "an area's letter isn't written inside the circle next to it" {
   job = job_with([small(outside("pin", :front, 1, 1)), small(outside("clip", :front, 2, 1))])
   figures = plan_for(job).figures
   labels = marked_sketch(job, figures, figures.all[1]).labels
 
   // The pin's circle is in the middle of the paper, and is 35 units across.
-  clip_area = labels.first_where(label => label.text == "4") else panic("FIG. 4 isn't marked")
+  clip_area = labels.first_where(label => label.text == "B") else panic("area B isn't marked")
   expect distance(clip_area.at, Point {}) > 17.7
 }
 
@@ -72,7 +76,7 @@ fn distance_to(mark: Stroke, point: Point) -> F64 {
   distance(Point {}.plus(first.plus(half_way), times: 0.5), point)
 }
 
-test "each number is nearest to its own circle or line, on a box of any shape" {
+test "each label is nearest to its own circle or line, on a box of any shape" {
   // Every area of the front is enlarged, and three parallel cuts are marked on another side.
   pins = all_spots.map(it => small(outside("pin", :front, it.column, it.row)))
   gears = all_spots.flat_map(it => thirds.map(back => inside("gear", it.column, it.row, back)))
@@ -87,7 +91,7 @@ test "each number is nearest to its own circle or line, on a box of any shape" {
     expect drawn.size == children.size
     for at, child in children {
       for label in sketch.labels {
-        if label.ink != :marking or label.text != "{child.number}" { continue }
+        if label.ink != :marking or label.text != mark_of(figures, child) { continue }
         expect drawn.min_by(mark => distance_to(mark, label.at)) == drawn[at]
       }
     }

@@ -44,8 +44,8 @@ pub fn Sketch.outline(edit self, panel: Panel, ink: Ink, inset: F64 = 0.0) {
   @draw_on(panel, ink, rectangle(panel.width / 2.0 - inset, panel.height / 2.0 - inset))
 }
 
-pub fn Sketch.write(edit self, ink: Ink, at: Point, number: Int) {
-  @labels.push(Label { ink, at, text: "{number}" })
+pub fn Sketch.write(edit self, ink: Ink, at: Point, text: Str) {
+  @labels.push(Label { ink, at, text })
 }
 
 // `x` and `y` are half of its width and its height.

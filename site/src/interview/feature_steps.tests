@@ -14,7 +14,7 @@ test "a tiny feature on a plain side brings in that side and an enlargement" {
   expect tab.texts(css(".side-picker button"))
     == ["Front 2", "Rear 1", "Right 1", "Left 1", "Top 1", "Bottom plain"]
   expect tab.texts(css(".caption")).last()
-    == "FIG. 9 is an enlarged view of area 9 of FIG. 3, showing the fuse."
+    == "FIG. 9 is an enlarged view of area B of FIG. 3, showing the fuse."
 
   tab.click("Remove fuse 28")
   expect tab.is_visible("7 figures") and tab.is_visible("Nothing is on the rear yet.")

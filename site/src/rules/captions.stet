@@ -1,4 +1,5 @@
 // Draft captions, in the style of a patent's "Brief Description of the Drawings".
+import ./areas { area_letters }
 import ./box { Side }
 import ./figures { Figure, View }
 import ./job { Job }
@@ -27,8 +28,9 @@ pub fn caption(job: Job, plan: Plan, figure: Figure) -> Text {
         "FIG. {own} is a sectional view taken along line {own}–{own} of FIG. {from},"
       )
       :moved(_) => result.starts_with("FIG. {own} is a view similar to FIG. {from},")
-      :enlarged(_, _) =>
-        result.starts_with("FIG. {own} is an enlarged view of area {own} of FIG. {from},")
+      :enlarged(_, _) => result.starts_with(
+        "FIG. {own} is an enlarged view of area {area_letters(plan.figures, figure)} of FIG. {from},"
+      )
       else => true
     }
   }
@@ -55,8 +57,10 @@ fn description(job: Job, plan: Plan, figure: Figure) -> Text {
       moves = shown.filter_map(feature => "{the(feature.name)} {(try feature.motion).moved}")
       "a view similar to {parent(figure)}, with {listed_once(moves)}"
     }
-    :enlarged(_, _) =>
-      "an enlarged view of area {number} of {parent(figure)}, showing {names(shown)}"
+    :enlarged(_, _) => {
+      area = area_letters(plan.figures, figure)
+      "an enlarged view of area {area} of {parent(figure)}, showing {names(shown)}"
+    }
   }
 }
 

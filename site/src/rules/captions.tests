@@ -1,6 +1,6 @@
 import ./examples
 import ./features { Feature, Features, Motion }
-import ./helpers { Answers, gaps, job_with, outside }
+import ./helpers { Answers, gaps, job_with, outside, small, tiny_everywhere }
 import ./job { Pair }
 import ./plan { plan_for }
 
@@ -16,7 +16,7 @@ test "the padlock's captions name each parent, moving part and twin" {
     "FIG. 5 is a sectional view taken along line 5–5 of FIG. 3, showing the locking cam, the cylinder and the spring.",
     "FIG. 6 is a view similar to FIG. 3, with the shackle open.",
     "FIG. 7 is a view similar to FIG. 5, with the locking cam turned.",
-    "FIG. 8 is an enlarged view of area 8 of FIG. 4, showing the keyway.",
+    "FIG. 8 is an enlarged view of area A of FIG. 4, showing the keyway.",
     "",
     "VIEWS LEFT OUT",
     "",
@@ -30,6 +30,16 @@ test "a job with no title and nothing left out still reads well" {
   job = Job { ..Job(), requested: Side.all }
   text = as_text(job, plan_for(job))
   expect text.ends_with("FIG. 7 is a bottom plan view of the invention.\n")
+}
+
+test "after area Z come AA and AB" {
+  job = job_with(tiny_everywhere()[..27] + [small(outside("lamp", :front))])
+  plan = plan_for(job)
+  expect plan.figures.all[plan.figures.all.size - 3..].map(it => caption(job, plan, it)) == [
+    "FIG. 31 is an enlarged view of area Z of FIG. 5, showing the pin 25.",
+    "FIG. 32 is an enlarged view of area AA of FIG. 5, showing the pin 26.",
+    "FIG. 33 is an enlarged view of area AB of FIG. 2, showing the lamp.",
+  ]
 }
 
 // The tests below word each caption and reason again, without the code's own phrases or helpers.
@@ -69,6 +79,13 @@ fn number_of(plan: Plan, side: Side) -> Int? {
   plan.figures.all.find_where(figure => figure.view == :outside(side)).map(at => at + 1)
 }
 
+fn expected_area(plan: Plan, figure: Figure) -> Text {
+  alphabet = "A B C D E F G H I J K L M N O P Q R S T U V W X Y Z".split(' ').list()
+  areas = ["", "A", "B", "C"].flat_map(first => alphabet.map(last => "{first}{last}"))
+  enlarged = plan.figures.all.filter(it => it.view is :enlarged(_, _))
+  areas[enlarged.find(figure) else panic("that isn't an enlarged view")]
+}
+
 fn expected_description(job: Job, plan: Plan, figure: Figure) -> Text {
   shown = job.features.all.filter(feature => figure.view.shows(feature))
   parts = in_a_series(shown.map(feature => "the {feature.name}"))
@@ -97,7 +114,8 @@ fn expected_description(job: Job, plan: Plan, figure: Figure) -> Text {
       moves = shown.filter_map(feature => "the {feature.name} {moved_words(try feature.motion)}")
       "a view similar to FIG. {from}, with {in_a_series(moves)}"
     }
-    :enlarged(_, _) => "an enlarged view of area {own} of FIG. {from}, showing {parts}"
+    :enlarged(_, _) =>
+      "an enlarged view of area {expected_area(plan, figure)} of FIG. {from}, showing {parts}"
   }
 }
 
