@@ -1,4 +1,6 @@
-import test_tabs { css, open_tab, role, wait }
+import test_tabs { BrowserTab, css, open_tab, role, wait }
+import ../rules/helpers { job_with, outside }
+import ../rules/intake { write_file }
 
 with test_tabs
 
@@ -51,4 +53,26 @@ test "the box turns while it's dragged, and not afterward" {
   tab.pointer_up()
   tab.point_at(role(:img, "The box"), -50, 0)
   expect tab.texts(css(".ink-side_name")) == ["front", "left", "top"]
+}
+
+// Measures the type as the browser sets it, in the sketch of this figure.
+fn expect_labels_apart(tab: BrowserTab, figure: Int, count: Int) {
+  sheet = tab.bounding_box(css(".tile:nth-of-type({figure}) svg"))
+  labels = tab.bounding_boxes(css(".tile:nth-of-type({figure}) text"))
+  expect labels.size == count
+  for at, label in labels {
+    expect sheet.x <= label.x and label.x + label.width <= sheet.x + sheet.width
+    expect sheet.y <= label.y and label.y + label.height <= sheet.y + sheet.height
+    for other in labels[..at] { expect not label.overlaps(other) }
+  }
+}
+
+test "two parts in each of two neighboring spots have four numerals that stand apart" {
+  set_time_limit(120s)
+  parts = [("knob", 0), ("lamp", 0), ("dial", 1), ("jack", 1)]
+  job = job_with(parts.map(((name, column)) => outside(name, :front, column, 0)))
+  tab = open_tab("/")
+  tab.store(:unsent, "job", write_file(job))
+  expect tab.is_visible("2 figures")
+  for figure in [1, 2] { expect_labels_apart(tab, figure, 4) }
 }
