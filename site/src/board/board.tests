@@ -1,5 +1,6 @@
 import test_tabs { BrowserTab, css, open_tab, role, wait }
-import ../rules/helpers { job_with, outside }
+import ../rules/box { Axis }
+import ../rules/helpers { job_with, outside, small }
 import ../rules/intake { write_file }
 
 with test_tabs
@@ -75,4 +76,14 @@ test "two parts in each of two neighboring spots have four numerals that stand a
   tab.store(:unsent, "job", write_file(job))
   expect tab.is_visible("2 figures")
   for figure in [1, 2] { expect_labels_apart(tab, figure, 4) }
+}
+
+test "so do 16 in one spot and its area's letter, with each proportion at either end of its range" {
+  set_time_limit(120s)
+  var job = job_with(List.filled(16, small(outside("pin", :front, 0, 0))))
+  for axis in Axis.all { job.pair(axis).distance = each(4, 10) }
+  tab = open_tab("/")
+  tab.store(:unsent, "job", write_file(job))
+  expect tab.is_visible("3 figures")
+  for (figure, count) in [(1, 16), (2, 17), (3, 16)] { expect_labels_apart(tab, figure, count) }
 }
