@@ -36,6 +36,9 @@ rules.
   left out, it's the partner that's drawn moved or enlarged.
 - **Enlarged areas are lettered** in figure order, through the whole job: A to Z, then AA, AB and so
   on. A section line takes its figure's number.
+- **No two labels touch** in a figure's sketch with up to 16 two-digit numerals, and all are on the
+  sheet. A numeral moves aside, on a longer leader, and crowding adds no figure. With more numerals
+  or longer ones, some may overlap, as they may on the turning box.
 - **A job file is refused** if a feature's name is blank or has spaces around it, a name or the
   title has a newline, or a numeral is 10 or less. If the browser already holds such a job, it's
   mended instead: a blank name becomes "unnamed part", and a bad numeral renumbers all the features.
@@ -112,6 +115,8 @@ On generated jobs:
 - That no moved or enlarged view only repeats what others show.
 - That each sketch labels just the features that the proofs call visible, and marks section lines
   and enlarged areas on their parents.
+- That the labels of a sketch with 16 numerals stand apart on the sheet, and that each leader joins
+  its own part. That goes by estimated sizes of type, and a few jobs are also measured in Chromium.
 - That the page shows the plan's captions, reasons, table of features, subtotals and total.
 - That giving each stray feature a partner ends a mismatch, and that mending a stored job makes it
   valid and changes nothing but its names and numerals.

@@ -54,15 +54,27 @@ pub fn Glyph.draw(self, edit sketch: Sketch, ink: Ink = :feature) {
   }
 }
 
-// Writes the reference numeral at the end of a leader line. Neighbors lead off in different
-// directions, each away from the middle of the place that they share.
-pub fn Glyph.label(self, edit sketch: Sketch) {
+// Neighbors' numerals lead off in different directions, each away from the middle of the place that
+// they share.
+pub fn Glyph.outward(self) -> Point {
   away = @middle.plus(middle_on(@panel, @feature.place), times: -1.0)
-  direction = Point(if away.x < 0.0 { -0.8 } else { 0.8 }, if away.y > 0.0 { 0.6 } else { -0.6 })
-  start = sketch.on_paper(@panel.locate(@middle))
-  reach = @radius * sketch.scale
-  sketch.draw(:leader, [0.7 * reach, reach + 5.0].map(far => start.plus(direction, times: far)))
-  sketch.write(:numeral, start.plus(direction, times: reach + 12.0), "{@feature.numeral}")
+  Point(if away.x < 0.0 { -0.8 } else { 0.8 }, if away.y > 0.0 { 0.6 } else { -0.6 })
+}
+
+// Where a point of the shape is drawn.
+pub fn Glyph.on_paper(self, point: Point, sketch: Sketch) -> Point {
+  sketch.on_paper(@panel.locate(@middle.plus(point, times: @radius)))
+}
+
+// A point on the paper that's just inside the shape, where that's nearest to the target.
+pub fn Glyph.point_near(self, target: Point, sketch: Sketch) -> Point {
+  // Two steps on the paper stand for the panel's own, which a perspective slants and shortens.
+  middle = @on_paper(Point {}, sketch)
+  across = @on_paper(Point(0.75, 0.0), sketch).plus(middle, times: -1.0)
+  down = @on_paper(Point(0.0, 0.75), sketch).plus(middle, times: -1.0)
+  lines_of(@feature.shape)
+    .flat_map(line => line.map(it => middle.plus(across, times: it.x).plus(down, times: it.y)))
+    .min_by(point => point.distance_to(target)) else panic("every shape has a line")
 }
 
 // Adds the moved position in phantom lines.

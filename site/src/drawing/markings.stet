@@ -9,8 +9,11 @@ import ./sketch { Sketch, arc }
 import ./space { Panel, Point, size_of }
 
 pub fn marked_sketch(job: Job, figures: FigureList, figure: Figure) -> Sketch {
+  sheets.sketch_with(job, figure.view, sketch => mark(edit sketch, job, figures, figure))
+}
+
+fn mark(edit sketch: Sketch, job: Job, figures: FigureList, figure: Figure) {
   size = size_of(job)
-  var sketch = sheets.sketch_of(job, figure.view)
   for child in figures.all {
     if child.parent != figure.number { continue }
     if child.view is :cutaway(plane) and figure.view is :outside(side) {
@@ -22,8 +25,6 @@ pub fn marked_sketch(job: Job, figures: FigureList, figure: Figure) -> Sketch {
       mark_area(edit sketch, panel, middle_on(panel, place), area_letters(figures, child))
     }
   }
-
-  sketch
 }
 
 // The arrows at the ends of the line point the way that the cutaway looks.
@@ -48,7 +49,7 @@ fn mark_section(edit sketch: Sketch, side: Panel, cut: Panel, number: Int) {
 
   // The number goes beyond each end, since there's no room between two cuts on a thin box.
   for way in [-1.0, 1.0] {
-    sketch.write(:marking, middle.plus(along, times: way * (reach + 6.0)), "{number}")
+    sketch.write(:marking, middle.plus(along, times: way * (reach + 10.0)), "{number}")
   }
 }
 
@@ -57,6 +58,13 @@ fn mark_area(edit sketch: Sketch, panel: Panel, middle: Point, letters: Str) {
   radius = room_on(panel) * sketch.scale / 2.0
   sketch.draw(:marking, arc(center, radius))
 
-  // Neighboring circles touch, so the letters go in the corner that this one leaves free.
-  sketch.write(:marking, center.plus(Point(-0.9, 0.9), times: radius), letters)
+  // Neighboring circles touch, so the letters go in the corner that this one leaves free. On a
+  // narrow panel they'd run into their neighbors', so the middle column's go on a line above the
+  // others.
+  var down = 0.9 * radius
+  if radius < 12.0 and panel.width < panel.height {
+    down = panel.height * sketch.scale / if middle.x == 0.0 { -12.0 } else { 12.0 }
+  }
+
+  sketch.write(:marking, center.plus(Point(-0.9 * radius, down)), letters)
 }

@@ -9,7 +9,7 @@ import ./space { Camera, Panel, Point, size_of }
 
 pub fn model_sketch(job: Job, figures: FigureList, camera: Camera, lit: Surface?) -> Sketch {
   size = size_of(job)
-  var sketch = sheets.perspective(job, camera)
+  var sketch = sheets.turning_box(job, camera)
   for side in Side.all {
     panel = Panel(:side(side), size)
     if camera.sees(side) { name_side(edit sketch, panel) } else { sketch.outline(panel, :behind) }

@@ -3,19 +3,45 @@ import ../rules/box { Place, Side }
 import ../rules/figures { Surface, View }
 import ../rules/job { Job }
 import ./glyphs { Glyph, middle_on, room_on }
+import ./numerals
 import ./sketch { Sketch, arc }
 import ./space { Camera, Panel, Point, size_of }
 
 const lens_radius = 62.0
 
 pub fn sketch_of(job: Job, view: View) -> Sketch {
-  match view {
+  sketch_with(job, view, _ => {})
+}
+
+// The numerals are written last, so that they keep clear of any labels that `add_marks` writes.
+pub fn sketch_with(job: Job, view: View, add_marks: fn(edit Sketch)) -> Sketch {
+  (outline, glyphs) = match view {
     :perspective(corner) => perspective(job, Camera.at(corner))
     :outside(side) => square_on(job, :side(side))
     :cutaway(plane) => square_on(job, :cut(plane))
-    :moved(surface) => moved(job, surface)
+    :moved(surface) => square_on(job, surface)
     :enlarged(surface, place) => enlarged(job, surface, place)
   }
+
+  var sketch = outline
+  for glyph in glyphs { glyph.draw(edit sketch) }
+  for glyph in glyphs {
+    if view is :moved(_) and glyph.feature.motion is some(motion) {
+      glyph.draw_moved(edit sketch, motion)
+    }
+  }
+
+  add_marks(edit sketch)
+  numerals.write_apart(edit sketch, glyphs)
+  sketch
+}
+
+pub fn turning_box(job: Job, camera: Camera) -> Sketch {
+  (outline, glyphs) = perspective(job, camera)
+  var sketch = outline
+  for glyph in glyphs { glyph.draw(edit sketch) }
+  numerals.write_in_usual_places(edit sketch, glyphs)
+  sketch
 }
 
 fn glyphs_on(job: Job, surface: Surface) -> List<Glyph> {
@@ -23,24 +49,18 @@ fn glyphs_on(job: Job, surface: Surface) -> List<Glyph> {
   job.features.all.filter(it => surface.has(it)).map(it => Glyph(it, job.features, panel))
 }
 
-fn draw_labeled(edit sketch: Sketch, glyphs: [Glyph]) {
-  for glyph in glyphs {
-    glyph.draw(edit sketch)
-    glyph.label(edit sketch)
-  }
-}
+// Each of these returns the view's outline, and the parts that go on it.
 
 // The box's diagonal sets the scale, so that it fits however it's turned.
-pub fn perspective(job: Job, camera: Camera) -> Sketch {
+fn perspective(job: Job, camera: Camera) -> (Sketch, List<Glyph>) {
   size = size_of(job)
   var sketch = Sketch { camera, scale: 136.0 / size.dot(size).sqrt() }
   seen = Side.all.filter(side => camera.sees(side))
   for side in seen { sketch.outline(Panel(:side(side), size), :body) }
-  for side in seen { draw_labeled(edit sketch, glyphs_on(job, :side(side))) }
-  sketch
+  (sketch, seen.flat_map(side => glyphs_on(job, :side(side))))
 }
 
-fn square_on(job: Job, surface: Surface) -> Sketch {
+fn square_on(job: Job, surface: Surface) -> (Sketch, List<Glyph>) {
   panel = Panel(surface, size_of(job))
   scale = min(146.0 / panel.width, 106.0 / panel.height)
   var sketch = Sketch { camera: panel.camera(), scale }
@@ -51,20 +71,10 @@ fn square_on(job: Job, surface: Surface) -> Sketch {
     sketch.outline(panel, :body)
   }
 
-  draw_labeled(edit sketch, glyphs_on(job, surface))
-  sketch
+  (sketch, glyphs_on(job, surface))
 }
 
-fn moved(job: Job, surface: Surface) -> Sketch {
-  var sketch = square_on(job, surface)
-  for glyph in glyphs_on(job, surface) {
-    if glyph.feature.motion is some(motion) { glyph.draw_moved(edit sketch, motion) }
-  }
-
-  sketch
-}
-
-fn enlarged(job: Job, surface: Surface, place: Place) -> Sketch {
+fn enlarged(job: Job, surface: Surface, place: Place) -> (Sketch, List<Glyph>) {
   panel = Panel(surface, size_of(job))
   var sketch = Sketch {
     camera: panel.camera(),
@@ -73,6 +83,5 @@ fn enlarged(job: Job, surface: Surface, place: Place) -> Sketch {
   }
 
   sketch.draw(:body, arc(Point {}, lens_radius))
-  draw_labeled(edit sketch, glyphs_on(job, surface).filter(glyph => glyph.feature.place == place))
-  sketch
+  (sketch, glyphs_on(job, surface).filter(glyph => glyph.feature.place == place))
 }

@@ -19,6 +19,29 @@ pub type Ink =
 pub data Stroke { ink: Ink, points: List<Point> }
 pub data Label { ink: Ink, at: Point, text: Text }
 
+// The sheet is 200 units wide and 150 high, and this is its lower right corner.
+const sheet_corner = Point { x: 100.0, y: 75.0 }
+
+// Half of the room that it needs in any of the style sheet's fonts, with a space on each side.
+pub fn Label.half_size(self) -> Point {
+  each_one = if @text[0].is_digit() { 6.5 } else { 10.0 }
+  Point(each_one * F64(@text.size) / 2.0 + 2.0, 7.0)
+}
+
+pub fn Label.touches(self, others: [Label]) -> Bool {
+  half = @half_size()
+  others.any(other => {
+    touching = half.plus(other.half_size())
+    (other.at.x - @at.x).abs() < touching.x and (other.at.y - @at.y).abs() < touching.y
+  })
+}
+
+// The nearest point to its own at which all of it is on the sheet.
+pub fn Label.on_sheet(self) -> Point {
+  limit = sheet_corner.plus(@half_size(), times: -1.0)
+  Point(@at.x.clamp(-limit.x, limit.x), @at.y.clamp(-limit.y, limit.y))
+}
+
 // `focus` is drawn in the middle of the paper, and `scale` is how long a unit of the box is there.
 pub data Sketch {
   camera: Camera,
@@ -44,8 +67,10 @@ pub fn Sketch.outline(edit self, panel: Panel, ink: Ink, inset: F64 = 0.0) {
   @draw_on(panel, ink, rectangle(panel.width / 2.0 - inset, panel.height / 2.0 - inset))
 }
 
+// Draws the label in from the edge of the sheet, if it would be cut off.
 pub fn Sketch.write(edit self, ink: Ink, at: Point, text: Str) {
-  @labels.push(Label { ink, at, text })
+  label = Label { ink, at, text }
+  @labels.push(Label { ..label, at: label.on_sheet() })
 }
 
 // `x` and `y` are half of its width and its height.

@@ -15,6 +15,28 @@ pub fn Point.plus(self, step: Point, times: F64 = 1.0) -> Point {
   Point(@x + step.x * times, @y + step.y * times)
 }
 
+// A share of the way to the target.
+pub fn Point.toward(self, target: Point, share: F64) -> Point {
+  Point(@x + (target.x - @x) * share, @y + (target.y - @y) * share)
+}
+
+pub fn Point.turned(self, degrees: F64) -> Point {
+  (sine, cosine) = (radians(degrees).sin(), radians(degrees).cos())
+  Point(@x * cosine - @y * sine, @x * sine + @y * cosine)
+}
+
+pub fn Point.distance_to(self, other: Point) -> F64 {
+  (x, y) = (other.x - @x, other.y - @y)
+  (x * x + y * y).sqrt()
+}
+
+// The line ends at `from` and `to`, which have to differ.
+pub fn Point.distance_to_line(self, from: Point, to: Point) -> F64 {
+  (x, y) = (to.x - from.x, to.y - from.y)
+  share = ((@x - from.x) * x + (@y - from.y) * y) / (x * x + y * y)
+  @distance_to(from.toward(to, share.clamp(0.0, 1.0)))
+}
+
 pub fn Vector.plus(self, step: Vector, times: F64 = 1.0) -> Vector {
   Vector { x: @x + step.x * times, y: @y + step.y * times, z: @z + step.z * times }
 }
