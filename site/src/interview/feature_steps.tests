@@ -83,3 +83,30 @@ test "each square of a grid stands for the place that it looks like" {
   tab.click("Inside")
   expect tab.attribute(third_square, "aria-label") == "rear third, upper right"
 }
+
+test "a change that isn't saved is still in its form after Next and Back" {
+  tab = open_tab("/")
+  tab.click("Inside")
+  tab.click("Change motor 26")
+  tab.type("Name", "drive motor")
+  tab.click("Next")
+  tab.click("Back")
+  expect tab.is_visible("Name") and tab.value("Name") == "drive motor"
+}
+
+test "a new feature that wasn't added has a notice, and isn't counted or copied" {
+  tab = open_tab("/")
+  tab.click("Inside")
+  tab.type("New feature", "fuse")
+  tab.click("Next")
+  expect tab.texts(css(".unfinished p"))
+    == ["The new feature “fuse” hasn't been added, so it isn't counted."]
+  expect tab.is_visible("7 figures")
+  tab.click("Copy as text")
+  expect tab.copied() is some(text) and not text.contains("fuse")
+
+  tab.click("Return to the form for the new feature “fuse”")
+  expect tab.is_focused("New feature") and tab.value("New feature") == "fuse"
+  tab.type("New feature", each("", "  ", "\u{200b}"))
+  expect tab.count(css(".unfinished p")) == 0
+}
