@@ -48,6 +48,13 @@ rules.
 - **A caption has one space between words,** whatever was typed or pasted there, even a word
   processor's soft line break.
 - **If the stored job or rates can't be read,** the page says so, and shows the samples.
+- **An unsaved change to a feature** survives a visit to another step or side, though not a reload.
+  It ends on Save or Cancel, when its feature is removed, when another job is opened, or when Undo,
+  Redo, a button in Matches or another tab changes that feature. Saving keeps a motion that was
+  chosen meanwhile.
+- **Nothing is added or saved unasked.** A form that holds an unsaved change, or a new name that
+  isn't blank, has a notice above the figure list with a button that returns to it. Notices aren't
+  copied or printed. The six sides share one form for a new feature, which follows the chosen side.
 - **Tabs share the one job.** Undo goes back up to 1,000 changes, but not past a reload or a change
   in another tab. A tab that has missed such a change turns down the next answer, and shows the
   newer job.
@@ -124,6 +131,8 @@ On generated jobs:
 On fixed jobs:
 
 - Which of several equally good sets of cuts is chosen, and where things go in a sketch.
+- That what's typed lasts, and has its notice, through shuffled runs of visits, saves, undos and
+  changes in another tab.
 - The rest of what the page shows and does, including undo, files, two tabs, damaged storage and a
   phone's width.
 - That Print asks for the dialog, and that the print styles keep every result, hide the interview

@@ -12,6 +12,7 @@ import ./results/disputes { Disputes }
 import ./results/estimate { Estimate }
 import ./results/figure_list { Captions, LeftOut }
 import ./results/printer { BrowserPrinter, Printer }
+import ./results/unfinished { Unfinished }
 import ./toolbar { Toolbar }
 
 with Printer = BrowserPrinter {}
@@ -51,6 +52,7 @@ view Page() {
         }
         <Disputes/>
         <Board/>
+        <Unfinished/>
         <Captions/>
         <LeftOut/>
         <Coverage/>

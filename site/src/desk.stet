@@ -2,6 +2,7 @@
 import storage
 import extra/undo { History }
 import widgets/toasts
+import ./interview/changes
 import ./rules/box { Side }
 import ./rules/examples
 import ./rules/intake { is_sound, read_stored }
@@ -16,7 +17,7 @@ live saved = storage.slot(
   examples.sharpener(),
   from_text: read_stored,
   area: :unsent,
-  on.outside_change: forget_history(),
+  on.outside_change: follow_other_tab(),
 )
 
 pub live job = @saved.value
@@ -36,7 +37,7 @@ pub fn change(make_change: fn(edit Job), field: Text? = none) -> ignorable Bool 
 
   if field is none or field != @last_field { @history.record(@job) }
   @last_field = field
-  @saved.set(changed)
+  keep(changed)
   true
 }
 
@@ -65,13 +66,19 @@ pub fn step_forward() {
 
 fn restore(version: Job) {
   @last_field = none
+  keep(version)
+}
+
+fn keep(version: Job) {
   @saved.set(version)
+  changes.close_outdated()
 }
 
 // Once another tab has changed the job, an undo here would erase that tab's work.
-fn forget_history() {
+fn follow_other_tab() {
   @history.clear()
   @last_field = none
+  changes.close_outdated()
 }
 
 pub fn set_requested(side: Side, is_requested: Bool) {

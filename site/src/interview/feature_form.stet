@@ -6,13 +6,13 @@ import ../rules/features { Feature, Shape }
 import ../rules/intake { is_name }
 import ../rules/wording { layer_names, place_name }
 
-// `children` has the form's buttons.
+// `id` is that of the name's field, and `children` has the form's buttons.
 pub view FeatureForm(
   edit draft: Feature,
+  id: HtmlName,
   label: Str,
   on.save: Feature,
   children: view(),
-  has_focus: Bool = false,
 ) {
   var is_unnamed = false
 
@@ -26,11 +26,11 @@ pub view FeatureForm(
     <label class="name">
       {label}
       <input
+        id={id}
         value={edit @draft.name}
         placeholder={if @draft.is_hidden() { "e.g. return spring" } else { "e.g. power switch" }}
         autocapitalize="none"
         autocomplete="off"
-        autofocus={has_focus}
       />
     </label>
     if @is_unnamed and not is_name(unicode.trim(@draft.name)) {

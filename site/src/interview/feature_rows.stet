@@ -3,7 +3,10 @@ import icons { Icon }
 import ../desk
 import ../rules/features { Feature }
 import ../rules/wording { place_name }
+import ./changes { ChangeForm }
 import ./feature_form { FeatureForm }
+
+pub const new_feature_id: HtmlName = "new-feature"
 
 pub view FeatureRows(listed: [Feature], empty: Str, edit draft: Feature) {
   fn add(feature: Feature) {
@@ -15,35 +18,24 @@ pub view FeatureRows(listed: [Feature], empty: Str, edit draft: Feature) {
     <p class="muted">{empty}</p>
   } else {
     <ul class="features" tabindex="-1">
-      // A row starts over if its feature changes, so an open form can't save an outdated copy.
-      for feature in listed { <Row key={feature} feature={feature}/> }
+      for feature in listed { <Row feature={feature}/> }
     </ul>
   }
-  <FeatureForm draft={edit @draft} label="New feature" on.save={add(value)}>
+  <FeatureForm draft={edit @draft} id={new_feature_id} label="New feature" on.save={add(value)}>
     <button class="primary"><Icon name={icons.plus}/>"Add"</button>
   </FeatureForm>
 }
 
 view Row(feature: Feature) {
-  var is_editing = false
-  var draft = feature
-
-  fn save(changed: Feature) {
-    if desk.change(job => job.features.update(changed)) { @is_editing = false }
-  }
-
   <li>
-    if @is_editing {
-      <FeatureForm draft={edit @draft} label="Name" has_focus={true} on.save={save(value)}>
-        <button type="button" on.click={(@is_editing, @draft) = (false, feature)}>"Cancel"</button>
-        <button class="primary">"Save"</button>
-      </FeatureForm>
+    if changes.is_open(feature) {
+      <ChangeForm feature={feature}/>
     } else {
       <Summary feature={feature}/>
       <button
         class="ghost icon small"
         aria-label="Change {feature.name} {feature.numeral}"
-        on.click={@is_editing = true}
+        on.click={changes.open(feature)}
       >
         <Icon name={icons.pencil}/>
       </button>

@@ -11,8 +11,8 @@ const blank_inside = Feature { name: "", place: :inside(Cell { across: 1, down: 
 
 // These are kept here, so that a half-filled form is still there after a look at another step.
 var side = Side.front
-var outside_draft = blank_outside
-var inside_draft = blank_inside
+pub var outside_draft = blank_outside
+pub var inside_draft = blank_inside
 
 pub fn clear_drafts() {
   @side = :front
@@ -20,7 +20,7 @@ pub fn clear_drafts() {
   @inside_draft = blank_inside
 }
 
-fn go_to_side(next: Side) {
+pub fn go_to_side(next: Side) {
   @side = next
   if @outside_draft.place is :outside(_, spot) { @outside_draft.place = :outside(next, spot) }
   turntable.pick(:outside(next))

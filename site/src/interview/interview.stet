@@ -2,6 +2,9 @@
 import icons { Icon }
 import widgets/tabs
 import ../board/turntable
+import ../results/unfinished
+import ../rules/box { Place }
+import ./changes
 import ./feature_steps { InsideStep, SidesStep }
 import ./matches_step { MatchesStep }
 import ./motion_step { MotionStep }
@@ -55,7 +58,7 @@ pub view Interview() {
       if Step.all.get(Int(@current) + 1) is some(next) {
         <button class="end" on.click={go_to(next)}>"Next"<Icon name={icons.arrow_right}/></button>
       } else {
-        <button class="primary end" on.click={Window.scroll_to("captions-title")}>
+        <button class="primary end" on.click={unfinished.scroll_to_figure_list()}>
           "See the figure list"
         </button>
       }
@@ -68,9 +71,17 @@ pub fn go_to(step: Step) {
   Window.focus_match("#interview [role=tab]", Int(step))
 }
 
+// Shows the list that this place belongs to, and focuses the field of one of its forms.
+pub fn return_to(place: Place, field: HtmlName) {
+  @current = if place is :inside(_) { :inside } else { :sides }
+  if place is :outside(side, _) { feature_steps.go_to_side(side) }
+  Window.focus(field)
+}
+
 // Nothing that was half done for the last job is carried into the next.
 pub fn start_over() {
   @current = :object
   feature_steps.clear_drafts()
+  changes.close_all()
   turntable.let_go()
 }

@@ -1,6 +1,7 @@
 // The question of which features move.
 import ../desk
-import ../rules/features { Feature, Motion }
+import ../rules/features { Motion }
+import ./changes
 import ./feature_rows { Summary }
 
 pub view MotionStep() {
@@ -15,7 +16,7 @@ pub view MotionStep() {
           aria-label="How {feature.name} {feature.numeral} moves"
           class.moving={feature.moves()}
           value={feature.motion}
-          on.change={desk.change(job => job.features.update(Feature { ..feature, motion: value }))}
+          on.change={changes.set_motion(feature, value)}
         >
           <option value="">"Stays put"</option>
           for motion in Motion.all { <option value={motion.name}>{motion.label}</option> }
