@@ -73,8 +73,9 @@ pub fn Glyph.point_near(self, target: Point, sketch: Sketch) -> Point {
   across = @on_paper(Point(0.75, 0.0), sketch).plus(middle, times: -1.0)
   down = @on_paper(Point(0.0, 0.75), sketch).plus(middle, times: -1.0)
   lines_of(@feature.shape)
-    .flat_map(line => line.map(it => middle.plus(across, times: it.x).plus(down, times: it.y)))
-    .min_by(point => point.distance_to(target)) else panic("every shape has a line")
+      .flat_map(line => line.map(it => middle.plus(across, times: it.x).plus(down, times: it.y)))
+      .min_by(point => point.distance_to(target))
+    else panic("every shape has a line")
 }
 
 // Adds the moved position in phantom lines.

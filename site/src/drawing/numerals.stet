@@ -9,8 +9,10 @@ const clearance = 8.0
 // The ways to move a numeral from its usual place, nearest first. Each is a turn about its part, in
 // degrees, and a distance further out. The last would reach across the sheet.
 const turns: List<F64> = List.filled_by(24, step => F64((step + 1) / 2 * [15, -15][step % 2]))
-const moves: List<(F64, F64)> =
-  List.filled_by(28, step => F64(step) * 8.0).flat_map(further => turns.map(turn => (turn, further)))
+
+const moves: List<(F64, F64)> = List
+  .filled_by(28, step => F64(step) * 8.0)
+  .flat_map(further => turns.map(turn => (turn, further)))
 
 // Where a part is on the paper, and which way its numeral usually lies.
 data Part { middle: Point, reach: F64, direction: Point, numeral: Text }

@@ -1,5 +1,5 @@
-// The forms that are open to change a feature. What they hold is kept here, so that it's still there
-// after a look at another step or side.
+// The forms that are open to change a feature. What they hold is kept here, so that it's still
+// there after a look at another step or side.
 import unicode
 import ../desk
 import ../rules/features { Feature, Motion }
@@ -48,7 +48,12 @@ pub view ChangeForm(feature: Feature) {
     if desk.change(job => job.features.update(changed)) { close(feature) }
   }
 
-  <FeatureForm draft={edit @drafts[feature]} id={field_id(feature)} label="Name" on.save={save(value)}>
+  <FeatureForm
+    draft={edit @drafts[feature]}
+    id={field_id(feature)}
+    label="Name"
+    on.save={save(value)}
+  >
     <button type="button" on.click={close(feature)}>"Cancel"</button>
     <button class="primary">"Save"</button>
   </FeatureForm>
