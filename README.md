@@ -34,6 +34,12 @@ rules.
 - **A plain side is left out,** unless it's needed to carry a section line.
 - **Parts that move in one view share a figure,** and so do tiny parts in one spot. On a side that's
   left out, it's the partner that's drawn moved or enlarged.
+- **Like tiny parts share an enlarged view.** They're alike if they have the same name (in any case
+  or spacing), outline, size and motion, and are both outside or both hidden. Going from the last
+  enlarged view to the first, one is dropped if each of its tiny parts has a like part in another
+  that's left. The first that's left with a like part stands for each of them, and says so in a
+  remark. A part on a side that's left out had no view, so no remark names it. Captions and the
+  table of features go by what a figure really shows.
 - **Enlarged areas are lettered** in figure order, through the whole job: A to Z, then AA, AB and so
   on. A section line takes its figure's number.
 - **No two labels touch** in a figure's sketch with up to 16 two-digit numerals, and all are on the
@@ -76,8 +82,10 @@ These hold of the plan for every job. Planning always ends, and never panics.
   for it.
 - Apart from a request or a mismatch, a plain side is only drawn for a section line that no other
   side in the plan could carry.
-- Each tiny part is enlarged and each moving part is drawn moved, or its partner is if its side is
-  left out. Every enlarged view shows a tiny part, and every moved view a moving one.
+- Each tiny part is enlarged, or a part like it is, and no enlarged view could be dropped with that
+  still true.
+- Each moving part is drawn moved, or its partner is if its side is left out. Every moved view shows
+  a moving part.
 - No smaller set of cuts would expose every hidden part. FIG. 1 is the only perspective.
 - Figure numbers run from 1 without gaps, and no view is listed twice.
 - Every cutaway refers to an earlier outside view that sees the cut edge on. Every enlarged or moved
@@ -119,7 +127,8 @@ On generated jobs:
 - The words of the captions, the reasons and the copied list, against a second wording of them, and
   the remarks on sides. That no other kind of space or line break in a name changes the list.
 - That no other set of as few cuts would take fewer figures.
-- That no moved or enlarged view only repeats what others show.
+- That no moved view only repeats what others show.
+- Which of the like parts' enlarged views are kept, and which parts each says that it stands for.
 - That each sketch labels just the features that the proofs call visible, and marks section lines
   and enlarged areas on their parents.
 - That the labels of a sketch with 16 numerals stand apart on the sheet, and that each leader joins

@@ -1,7 +1,7 @@
 import json
 import test_tabs { BrowserTab, TabStorageArea, css, open_tab }
 import ./rules/captions { caption, reason }
-import ./rules/helpers { Answers }
+import ./rules/helpers { Answers, job_with, outside, small }
 import ./rules/plan { plan_for }
 import ./rules/quote { Rates }
 
@@ -176,4 +176,23 @@ test "any job's page has its captions, reasons, features and price" (
 
 fn in_cents(price: Str) -> Int {
   price.replace(",", "").replace(".", "").to_int() else panic("that isn't a price")
+}
+
+test "four like screws share one enlarged view, which only claims to show one of them" {
+  corners = [(0, 0), (2, 0), (0, 2), (2, 2)]
+  job = job_with(corners.map(((column, row)) => small(outside("screw", :front, column, row))))
+  tab = open_tab("/")
+  tab.store(:unsent, "job", json.encode(job))
+  expect tab.is_visible("3 figures") and tab.texts(css(".total")) == ["110.00"]
+  expect tab.texts(css(".caption"))[2]
+    == "FIG. 3 is an enlarged view of area A of FIG. 2, showing the screw."
+  expect tab.texts(css(".remark")) == ["It also stands for 14, 16 and 18."]
+  expect tab.texts(css(".shown"))[2] == "12 screw"
+  expect tab.texts(css(".coverage tbody tr"))[..2]
+    == ["screw 12 Front, upper left FIGS. 1, 2, 3", "screw 14 Front, upper right FIGS. 1, 2"]
+
+  // The one circle begins at three o'clock, on the right edge of the upper left spot.
+  expect tab.texts(css(".tile:nth-of-type(2) text.ink-marking")) == ["A"]
+  circle = tab.attribute(css(".tile:nth-of-type(2) polyline.ink-marking"), "points")
+  expect circle is some(points) and points.starts_with("-17.7,-35.3 ")
 }

@@ -82,7 +82,7 @@ fn distance_to(mark: Stroke, point: Point) -> F64 {
 
 test "each label is nearest to its own circle or line, on a box of any shape" {
   // Every area of the front is enlarged, and three parallel cuts are marked on another side.
-  pins = all_spots.map(it => small(outside("pin", :front, it.column, it.row)))
+  pins = all_spots.map(it => small(outside("pin {it.column} {it.row}", :front, it.column, it.row)))
   gears = all_spots.flat_map(it => thirds.map(back => inside("gear", it.column, it.row, back)))
   var job = job_with(pins + gears + [outside("dial", each(Side.right, Side.top))])
   for axis in Axis.all { job.pair(axis).distance = each(4, 7, 10) }

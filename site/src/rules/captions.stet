@@ -88,6 +88,11 @@ pub fn remark(job: Job, plan: Plan, figure: Figure) -> Text? {
     :outside(side) if is_disputed(job, side) => "It doesn't match the {side.opposite().label}."
     :outside(side) if excuse_for(job, side) is not none =>
       "It's only drawn to carry a section line."
+    :enlarged(_, _) => {
+      numerals = plan.sharers.filter(it => it.figure == figure.number).map(it => "{it.numeral}")
+      if numerals.is_empty() { return none }
+      "It also stands for {wording.listed(numerals)}."
+    }
     else => none
   }
 }

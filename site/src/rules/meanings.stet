@@ -166,9 +166,29 @@ pub spec fn is_drawn_moved(figures: FigureList, feature: Feature) -> Bool {
   }
 }
 
-pub spec fn is_enlarged(figures: FigureList, feature: Feature) -> Bool {
-  any surface: Surface {
-    figures.has(:enlarged(surface, feature.place)) and is_part_of(feature, surface)
+// A part counts as like itself.
+pub spec fn are_like_parts(a: Feature, b: Feature) -> Bool {
+  are_alike(a, b) and (a.place is :inside(_)) == (b.place is :inside(_))
+}
+
+pub spec fn shows_the_like(features: [Feature], view: View, feature: Feature) -> Bool {
+  any other in features { is_visible(other, view) and are_like_parts(other, feature) }
+}
+
+pub spec fn has_like_enlarged(features: [Feature], figures: FigureList, feature: Feature) -> Bool {
+  any view: View {
+    view is :enlarged(_, _) and figures.has(view) and shows_the_like(features, view, feature)
+  }
+}
+
+// Whether, without this view, some tiny part would be neither enlarged nor like one that is.
+pub spec fn is_indispensable(features: [Feature], figures: FigureList, view: View) -> Bool {
+  any feature in features {
+    feature.is_small and is_visible(feature, view) and every other: View {
+      if other is :enlarged(_, _) and other != view and figures.has(other) {
+        not shows_the_like(features, other, feature)
+      }
+    }
   }
 }
 

@@ -2,19 +2,20 @@
 // together with those about numbers and parents that every FigureList keeps.
 import ./box { Corner, Plane, Side }
 import ./cuts { choose_cuts, marking_sides }
+import ./enlargements { Sharer, sharers, without_repeats }
 import ./features { Feature }
 import ./figures { FigureList, Surface, View }
 import ./job { Job }
 import ./meanings {
-  cutaway_count, expose_everything, has_one_perspective, is_called_for, is_drawn_moved, is_enlarged,
-  is_false_twin, is_part_of, is_plain, is_seen_square_on, is_true_twin, is_visible,
-  must_carry_a_line, opposite_of, stands_for,
+  cutaway_count, expose_everything, has_one_perspective, is_called_for, has_like_enlarged,
+  is_drawn_moved, is_indispensable, is_false_twin, is_part_of, is_plain, is_seen_square_on,
+  is_true_twin, is_visible, must_carry_a_line, opposite_of, stands_for,
 }
 import ./sides { Excuse, excuse_for, has_features, is_fair }
 
 pub data Omission { key side: Side, excuse: Excuse }
 
-pub data Plan { figures: FigureList, omissions: List<Omission> }
+pub data Plan { figures: FigureList, omissions: List<Omission>, sharers: List<Sharer> }
 
 pub fn plan_for(job: Job) -> Plan {
   // Every feature is visible in at least one figure. A partner doesn't count as showing it.
@@ -52,12 +53,12 @@ pub fn plan_for(job: Job) -> Plan {
     }
   }
 
-  // Each moving part is drawn moved, and each tiny one is enlarged.
+  // Each moving part is drawn moved, and each tiny one is enlarged, or else a part like it is.
   claim every feature in job.features.all {
     any stand_in in job.features.all {
       stands_for(job, result.figures, stand_in, feature)
         and (feature.motion is none or is_drawn_moved(result.figures, stand_in))
-        and (not feature.is_small or is_enlarged(result.figures, stand_in))
+        and (not feature.is_small or has_like_enlarged(job.features.all, result.figures, stand_in))
     }
   }
 
@@ -65,6 +66,13 @@ pub fn plan_for(job: Job) -> Plan {
   claim every view: View {
     if view is :moved(_) | :enlarged(_, _) and result.figures.has(view) {
       is_called_for(job.features.all, view)
+    }
+  }
+
+  // No enlarged view could be dropped: each shows a tiny part that no other shows the like of.
+  claim every view: View {
+    if view is :enlarged(_, _) and result.figures.has(view) {
+      is_indispensable(job.features.all, result.figures, view)
     }
   }
 
@@ -88,7 +96,8 @@ pub fn plan_for(job: Job) -> Plan {
   prove every side: Side { drawn.has(side) == (needed.has(side) or marking.has(side)) }
 
   var figures = main_figures(corner_for(job, drawn), drawn, planes)
-  add_details(edit figures, job.features.all)
+  add_moved(edit figures, job.features.all)
+  add_enlarged(edit figures, job.features.all)
   prove every side: Side { figures.has(:outside(side)) == drawn.has(side) }
   prove every plane in planes { figures.has(:cutaway(plane)) }
   prove every side in marking { must_carry_a_line(figures, side) }
@@ -96,7 +105,7 @@ pub fn plan_for(job: Job) -> Plan {
     finds_a_stand_in(job, figures, feature)
   }
 
-  Plan { figures, omissions: omissions(job, drawn) }
+  Plan { figures, omissions: omissions(job, drawn), sharers: sharers(figures, job.features.all) }
 }
 
 // The perspective faces each twin that's left out, so that its features are on paper too. Twins are
@@ -135,12 +144,10 @@ fn main_figures(corner: Corner, drawn: [Side], planes: [Plane]) -> FigureList {
   figures
 }
 
-// Parts that move in the same view share a figure, and so do small parts in the same place.
-fn add_details(edit figures: FigureList, features: [Feature]) {
+// Parts that move in the same view share a figure.
+fn add_moved(edit figures: FigureList, features: [Feature]) {
   claim every view: View {
-    if view is :perspective(_) | :outside(_) | :cutaway(_) {
-      figures.has(view) == old figures.has(view)
-    }
+    if view is not :moved(_) { figures.has(view) == old figures.has(view) }
   }
 
   claim every view: View {
@@ -149,8 +156,7 @@ fn add_details(edit figures: FigureList, features: [Feature]) {
 
   claim every feature in features {
     if is_seen_square_on(old figures, feature) {
-      (feature.motion is none or is_drawn_moved(figures, feature))
-        and (not feature.is_small or is_enlarged(figures, feature))
+      feature.motion is none or is_drawn_moved(figures, feature)
     }
   }
 
@@ -164,14 +170,67 @@ fn add_details(edit figures: FigureList, features: [Feature]) {
       figures.add(:moved(surface))
     }
   }
+}
 
-  for feature in features {
-    invariant cutaway_count(figures) == cutaway_count(old figures)
+// Tiny parts in the same place share a figure, and so do those that are alike.
+fn add_enlarged(edit figures: FigureList, features: [Feature]) {
+  proved require every view: View {
+    if view is :enlarged(_, _) { not figures.has(view) }
+  }
 
-    if feature.is_small and surface_with(figures, feature) is some(surface) {
-      figures.add(:enlarged(surface, feature.place))
+  claim every view: View {
+    if view is not :enlarged(_, _) { figures.has(view) == old figures.has(view) }
+  }
+
+  claim every view: View {
+    if view is :enlarged(_, _) and figures.has(view) { is_indispensable(features, figures, view) }
+  }
+
+  claim every feature in features {
+    if feature.is_small and is_seen_square_on(old figures, feature) {
+      has_like_enlarged(features, figures, feature)
     }
   }
+
+  claim cutaway_count(figures) == cutaway_count(old figures)
+  claim if has_one_perspective(old figures) { has_one_perspective(figures) }
+
+  views = without_repeats(enlargements_on(figures, features), features)
+  prove every view in views {
+    view is :enlarged(surface, _) and figures.has(surface.view())
+  }
+
+  for at, view in views {
+    invariant cutaway_count(figures) == cutaway_count(old figures)
+    invariant every other: View {
+      figures.has(other) == (old figures.has(other) or views[..at].has(other))
+    }
+
+    figures.add(view)
+  }
+}
+
+// An enlarged view of each place that has a tiny part, unless its side is left out.
+fn enlargements_on(figures: FigureList, features: [Feature]) -> List<View> {
+  claim every view in result {
+    view is :enlarged(surface, _) and figures.has(surface.view())
+  }
+
+  claim every feature in features {
+    if feature.is_small and is_seen_square_on(figures, feature) {
+      any view in result { is_visible(feature, view) }
+    }
+  }
+
+  var views = List<View>()
+  for feature in features {
+    if feature.is_small and surface_with(figures, feature) is some(surface) {
+      view = View.enlarged(surface, feature.place)
+      if not views.has(view) { views.push(view) }
+    }
+  }
+
+  views
 }
 
 // The first surface that's drawn with this feature on it. There's none for a feature on a twin
@@ -209,7 +268,8 @@ spec fn has_stand_in(job: Job, figures: FigureList, feature: Feature) -> Bool {
   }
 }
 
-// This is why `add_details` may pass over a feature that's on no surface that's drawn.
+// This is why `add_moved` and `add_enlarged` may pass over a feature that's on no surface that's
+// drawn.
 proof fn finds_a_stand_in(job: Job, figures: FigureList, feature: Feature) {
   require job.features.all.has(feature)
   require match feature.place {

@@ -48,12 +48,25 @@ fn stand_in(plan: Plan, feature: Feature) -> Feature {
   feature
 }
 
-test "each small part is enlarged, and each moving part is drawn moved" (answers: Answers) {
+fn kind_of(feature: Feature) -> Text {
+  name = unicode.name_key(unicode.words(feature.name).join(" "))
+  look = "{feature.shape.name} {feature.is_small} {feature.motion?.name else "still"}"
+  "{feature.is_hidden()} {look} {name}"
+}
+
+test "each small part or its like is enlarged, and each moving part is drawn moved" (
+  answers: Answers,
+) {
   job = answers.job()
   plan = plan_for(job)
   for feature in job.features.all {
     showing = plan.figures.showing(stand_in(plan, feature))
-    if feature.is_small { expect showing.any(figure => figure.view is :enlarged(_, _)) }
+    like = job.features.all.filter(other => kind_of(other) == kind_of(feature))
+    showing_like = like.flat_map(other => plan.figures.showing(other))
+    if feature.is_small {
+      expect showing_like.any(figure => figure.view is :enlarged(_, _))
+    }
+
     if feature.moves() { expect showing.any(figure => figure.view is :moved(_)) }
   }
 }
@@ -68,9 +81,7 @@ fn looks_of(job: Job, side: Side, is_flipped: Bool = false) -> List<Text> {
       if side is :top | :bottom { row = 2 - row } else { column = 2 - column }
     }
 
-    name = unicode.name_key(unicode.words(feature.name).join(" "))
-    look = "{feature.shape.name} {feature.is_small} {feature.motion?.name else "still"}"
-    seen.push("{column} {row} {look} {name}")
+    seen.push("{column} {row} {kind_of(feature)}")
   }
 
   seen.sorted()

@@ -1,0 +1,159 @@
+// Lets tiny parts that are alike share one enlarged view.
+import unicode
+import ./features { Feature, Motion, Shape }
+import ./figures { FigureList, View }
+import ./meanings { is_visible, shows_the_like }
+
+// Tiny parts are alike if they have the same look.
+data Look { words: List<Text>, shape: Shape, motion: Motion?, is_hidden: Bool }
+
+fn look_of(feature: Feature) -> Look {
+  claim if feature.is_small { has_look(feature, result) }
+
+  key = unicode.name_key(feature.name)
+  Look {
+    words: unicode.words(key).map(word => "{word}"),
+    shape: feature.shape,
+    motion: feature.motion,
+    is_hidden: feature.is_hidden(),
+  }
+}
+
+spec fn has_look(feature: Feature, look: Look) -> Bool {
+  feature.is_small
+    and unicode.words(unicode.name_key(feature.name)) == look.words
+    and (feature.shape, feature.motion) == (look.shape, look.motion)
+    and (feature.place is :inside(_)) == look.is_hidden
+}
+
+// An enlarged view, with the looks of its tiny parts.
+data Detail { view: View, looks: List<Look> }
+
+spec fn is_true_to(features: [Feature], detail: Detail) -> Bool {
+  (every look in detail.looks {
+    any part in features { is_visible(part, detail.view) and has_look(part, look) }
+  })
+    and every part in features {
+      if part.is_small and is_visible(part, detail.view) {
+        any look in detail.looks { has_look(part, look) }
+      }
+    }
+}
+
+fn detail_of(view: View, features: [Feature]) -> Detail {
+  claim result.view == view and is_true_to(features, result)
+
+  Detail { view, looks: features.filter(it => it.is_small and view.shows(it)).map(look_of) }
+}
+
+pub fn without_repeats(views: [View], features: [Feature]) -> List<View> {
+  claim every view in result { views.has(view) }
+  claim every view in views {
+    every part in features {
+      if part.is_small and is_visible(part, view) {
+        any other in result { shows_the_like(features, other, part) }
+      }
+    }
+  }
+
+  claim every view in result {
+    any part in features {
+      part.is_small
+        and is_visible(part, view)
+        and every other in result { other == view or not shows_the_like(features, other, part) }
+    }
+  }
+
+  details = views.map(view => detail_of(view, features))
+  kept = drop_repeats(details)
+  prove every detail in details { is_true_to(features, detail) }
+  prove every detail in kept { is_true_to(features, detail) }
+  prove every detail in kept {
+    every look in detail.looks {
+      every part in features {
+        if has_look(part, look) { shows_the_like(features, detail.view, part) }
+      }
+    }
+  }
+
+  prove every detail in kept {
+    every look: Look {
+      every part in features {
+        if has_look(part, look) and shows_the_like(features, detail.view, part) {
+          detail.looks.has(look)
+        }
+      }
+    }
+  }
+
+  prove every detail in details {
+    every part in features {
+      if part.is_small and is_visible(part, detail.view) {
+        any other in kept { shows_the_like(features, other.view, part) }
+      }
+    }
+  }
+
+  prove every view in views {
+    any detail in details { detail.view == view }
+  }
+
+  prove every detail in kept {
+    any part in features {
+      part.is_small and is_visible(part, detail.view) and every other in kept {
+        other.view == detail.view or not shows_the_like(features, other.view, part)
+      }
+    }
+  }
+
+  remaining = kept.map(detail => detail.view)
+  prove every detail in kept { remaining.has(detail.view) }
+  prove every view in remaining {
+    any detail in kept { detail.view == view }
+  }
+
+  remaining
+}
+
+// Going from the last view to the first, this drops each whose tiny parts all have a like part in
+// another that's still there.
+fn drop_repeats(details: [Detail]) -> List<Detail> {
+  claim every detail in result { details.has(detail) and not is_repeat(detail, result) }
+  claim every detail in details {
+    every look in detail.looks { result.any(other => other.looks.has(look)) }
+  }
+
+  var kept: List<Detail> = copy details
+  for at in reverse 0..details.size {
+    invariant at <= kept.size
+    invariant every detail in kept { details.has(detail) }
+    invariant every later in at..kept.size { not is_repeat(kept[later], kept) }
+    invariant every detail in details {
+      every look in detail.looks { kept.any(other => other.looks.has(look)) }
+    }
+
+    if is_repeat(kept[at], kept) { _ = kept.remove(at) }
+  }
+
+  kept
+}
+
+fn is_repeat(detail: Detail, among: [Detail]) -> Bool {
+  detail.looks.all(look => among.any(other => other.view != detail.view and other.looks.has(look)))
+}
+
+// A tiny part whose own enlarged view was dropped, and the figure that stands for it.
+pub data Sharer { numeral: Int, figure: Int }
+
+// They're in the order of their numerals. A part on a side that's left out had no view to drop.
+pub fn sharers(figures: FigureList, features: [Feature]) -> List<Sharer> {
+  enlarged = figures.all.filter(figure => figure.view is :enlarged(_, _))
+  details = enlarged.map(figure => detail_of(figure.view, features))
+  features.filter_map(feature => {
+    if not feature.is_small or enlarged.any(figure => figure.view.shows(feature)) { return none }
+    if feature.place is :outside(side, _) and not figures.has(:outside(side)) { return none }
+    look = look_of(feature)
+    at = try details.find_where(detail => detail.looks.has(look))
+    Sharer { numeral: feature.numeral, figure: enlarged[at].number }
+  })
+}
