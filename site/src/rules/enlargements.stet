@@ -4,7 +4,8 @@ import ./features { Feature, Motion, Shape }
 import ./figures { FigureList, View }
 import ./meanings { is_visible, shows_the_like }
 
-// Tiny parts are alike if they have the same look.
+// Tiny parts are alike if they have the same look. It's worked out once, since that's slow for a
+// name.
 data Look { words: List<Text>, shape: Shape, motion: Motion?, is_hidden: Bool }
 
 fn look_of(feature: Feature) -> Look {
@@ -48,6 +49,8 @@ fn detail_of(view: View, features: [Feature]) -> Detail {
 
 pub fn without_repeats(views: [View], features: [Feature]) -> List<View> {
   claim every view in result { views.has(view) }
+
+  // Each tiny part that was enlarged still is, or a part like it is.
   claim every view in views {
     every part in features {
       if part.is_small and is_visible(part, view) {
@@ -56,6 +59,7 @@ pub fn without_repeats(views: [View], features: [Feature]) -> List<View> {
     }
   }
 
+  // Each view that's left is the only one to show the like of some tiny part.
   claim every view in result {
     any part in features {
       part.is_small
@@ -94,10 +98,6 @@ pub fn without_repeats(views: [View], features: [Feature]) -> List<View> {
     }
   }
 
-  prove every view in views {
-    any detail in details { detail.view == view }
-  }
-
   prove every detail in kept {
     any part in features {
       part.is_small and is_visible(part, detail.view) and every other in kept {
@@ -106,13 +106,7 @@ pub fn without_repeats(views: [View], features: [Feature]) -> List<View> {
     }
   }
 
-  remaining = kept.map(detail => detail.view)
-  prove every detail in kept { remaining.has(detail.view) }
-  prove every view in remaining {
-    any detail in kept { detail.view == view }
-  }
-
-  remaining
+  kept.map(detail => detail.view)
 }
 
 // Going from the last view to the first, this drops each whose tiny parts all have a like part in
@@ -125,12 +119,10 @@ fn drop_repeats(details: [Detail]) -> List<Detail> {
 
   var kept: List<Detail> = copy details
   for at in reverse 0..details.size {
-    invariant at <= kept.size
     invariant every detail in kept { details.has(detail) }
+
+    // A view that had to stay still has to once others have gone, so one pass is enough.
     invariant every later in at..kept.size { not is_repeat(kept[later], kept) }
-    invariant every detail in details {
-      every look in detail.looks { kept.any(other => other.looks.has(look)) }
-    }
 
     if is_repeat(kept[at], kept) { _ = kept.remove(at) }
   }
