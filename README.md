@@ -13,7 +13,7 @@ There's no server. The browser keeps one job, and others can be saved as files.
 
     stet run --watch    # serves the page; needs Node 22.15 or later
     stet prove          # proves the claims
-    stet test           # runs the tests, some of them in Chromium
+    stet test           # runs the tests, some of them in Chromium; --scripts adds page breaks
     stet release        # writes the site to site/dist
 
 It's written in Stet, whose pages are experimental. It has only been tried in Chromium. The sketches
@@ -145,7 +145,9 @@ On fixed jobs:
 - The rest of what the page shows and does, including undo, files, two tabs, damaged storage and a
   phone's width.
 - That Print asks for the dialog, and that the print styles keep every result, hide the interview
-  and the buttons, and fit the width of A4. The dialog itself and page breaks aren't tested.
+  and the buttons, and fit the width of A4. The dialog itself isn't tested.
+- That each heading of the results is on the same sheet as what it heads, wherever it falls.
+  test/page_breaks.mjs checks that on PDFs from Chromium.
 
 ## The code
 

@@ -120,6 +120,10 @@ h2 { font-family: var(--font-heading); }
   .interview, .toolbar, .screen-only, button.small, button.link { display: none; }
   .masthead, .results { padding-inline: 0; }
   .results > section > header { break-after: avoid; }
+
+  /* The data table has several parts, and a sheet could otherwise end between them. */
+  .coverage table, .coverage .table-message { break-before: avoid; }
+  .coverage .table-message { break-inside: avoid; }
   .results .coverage { margin-inline: 0; padding-inline: 0; }
   .coverage td.wrap { overflow-wrap: anywhere; }
 }

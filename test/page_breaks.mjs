@@ -1,7 +1,7 @@
 #!/usr/bin/env node
 // Checks that each printed heading of the results is on the same sheet as what it heads. A page test
-// isn't split into sheets, so this has Chromium print the built site to PDFs. It slides the results
-// down the paper a step at a time, so that each heading in turn comes to the foot of a sheet.
+// isn't split into sheets, so this has Chromium print the built site to PDFs. It pushes each heading
+// down the paper, and finds the last pixel at which it stays on its sheet.
 import assert from "node:assert/strict";
 import { spawn } from "node:child_process";
 import { once } from "node:events";
@@ -12,8 +12,7 @@ import { join } from "node:path";
 
 const a4 = { paperWidth: 8.27, paperHeight: 11.69 };
 
-// In pixels. The step is less than a heading's height, and the last is more than a sheet down.
-const shifts = Array.from({ length: 46 }, (_, step) => step * 25);
+const moreThanASheet = 1200;
 
 // A tiny part in each of the 27 places inside, and one at the front's center.
 const places = Array.from({ length: 27 }, (_, at) => ({
@@ -21,6 +20,10 @@ const places = Array.from({ length: 27 }, (_, at) => ({
 })).concat({ outside: ["front", { column: 1, row: 1 }] });
 const parts = places.map((place, at) => ({ numeral: 12 + 2 * at, name: `pin ${at}`, place, is_small: true }));
 const longJob = { title: "gadget", features: { all: parts } };
+
+// This has a sentence in place of the views left out, and another in place of the table's rows.
+const sides = ["front", "rear", "right", "left", "top", "bottom"];
+const bareJob = { title: "box", features: { all: [] }, requested: sides };
 
 // These three run in the page.
 async function showJob(job, figures) {
@@ -37,13 +40,16 @@ async function showJob(job, figures) {
     field.dispatchEvent(new Event("change", { bubbles: true }));
   }
 
-  await until(() => document.querySelectorAll(".caption").length == figures);
+  await until(() => {
+    document.querySelector("dialog.confirm .primary")?.click();
+    return document.querySelectorAll(".caption").length == figures;
+  });
 }
 
 // A PDF says which sheet each link's target is on, so this links to each heading and its first row.
 function linkHeadings() {
   return [...document.querySelectorAll(".results > section > header h2")].map((heading, at) => {
-    const row = heading.closest("section").querySelector("li, tbody td, .kind");
+    const row = heading.closest("section").querySelector("li, p, tbody td, .table-message strong, .kind");
     row.id = `row-${at}`;
     for (const target of [heading, row]) {
       document.body.prepend(Object.assign(document.createElement("a"), { href: `#${target.id}` }));
@@ -53,14 +59,18 @@ function linkHeadings() {
   });
 }
 
-function shiftResults(pixels) {
-  document.querySelector(".results").style.paddingTop = `${pixels}px`;
+function pushDown(heading, pixels) {
+  document.querySelector("#spacer")?.remove();
+  const spacer = Object.assign(document.createElement("div"), { id: "spacer" });
+  spacer.style.height = `${pixels}px`;
+  document.getElementById(heading).closest("section").before(spacer);
 }
 
 function sheetOf(pdf, id) {
-  const found = pdf.match(new RegExp(`/${id} \\[(\\d+) 0 R`));
-  assert(found, `the PDF doesn't say where ${id} is`);
-  return found[1];
+  const sheets = [...pdf.matchAll(/(\d+) 0 obj\s*<<\/Type \/Page\s/g)].map((found) => found[1]);
+  const sheet = sheets.indexOf(pdf.match(new RegExp(`/${id} \\[(\\d+) 0 R`))?.[1]);
+  assert(sheet >= 0, `the PDF doesn't say where ${id} is`);
+  return sheet;
 }
 
 const server = createServer((request, response) => {
@@ -108,6 +118,26 @@ async function inPage(code, ...values) {
   return reply.result.value;
 }
 
+// Returns the sheet that the heading is printed on.
+async function checkPushedDown({ title, heading, row }, pixels) {
+  await inPage(pushDown, heading, pixels);
+  const pdf = Buffer.from((await send("Page.printToPDF", a4)).data, "base64").toString("latin1");
+  const sheet = sheetOf(pdf, heading);
+  assert(sheetOf(pdf, row) == sheet, `Pushed ${pixels} px down, "${title}" is stranded.`);
+  return sheet;
+}
+
+async function checkAtFootOfSheet(section) {
+  let stays = 0, leaves = moreThanASheet;
+  const sheet = await checkPushedDown(section, stays);
+  assert((await checkPushedDown(section, leaves)) > sheet, `"${section.title}" wasn't pushed down.`);
+  while (leaves - stays > 1) {
+    const pixels = (stays + leaves) >> 1;
+    if ((await checkPushedDown(section, pixels)) == sheet) stays = pixels;
+    else leaves = pixels;
+  }
+}
+
 try {
   const { targetId } = await send("Target.createTarget", { url: "about:blank" });
   session = (await send("Target.attachToTarget", { targetId, flatten: true })).sessionId;
@@ -115,7 +145,8 @@ try {
   const address = `http://127.0.0.1:${server.address().port}/`;
   await Promise.all([next("Page.loadEventFired"), send("Page.navigate", { url: address })]);
 
-  for (const [job, figures] of [[null, 7], [longJob, 33]]) {
+  for (const [job, figures] of [[null, 7], [longJob, 33], [bareJob, 7]]) {
+    console.log(`Printing the ${job?.title ?? "example"}.`);
     await inPage(showJob, job, figures);
     const sections = await inPage(linkHeadings);
     assert.deepEqual(
@@ -123,16 +154,7 @@ try {
       ["Figure list", "Views left out", "Where each feature is shown", "Estimate"],
     );
 
-    for (const pixels of shifts) {
-      await inPage(shiftResults, pixels);
-      const pdf = Buffer.from((await send("Page.printToPDF", a4)).data, "base64").toString("latin1");
-      for (const { title, heading, row } of sections) {
-        assert(
-          sheetOf(pdf, heading) == sheetOf(pdf, row),
-          `With ${figures} figures, ${pixels} px down, "${title}" is stranded at the foot of a sheet.`,
-        );
-      }
-    }
+    for (const section of sections) await checkAtFootOfSheet(section);
   }
 } finally {
   chromium.kill();
