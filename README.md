@@ -20,6 +20,39 @@ It's written in Stet, whose pages are experimental. It has only been tried in Ch
 are schematic, and the captions are drafts that haven't been checked against any patent office's
 rules.
 
+## The full set and the lean set
+
+At any step you can choose the full set or the lean set, and see each one's count and total. The
+choice is saved with the job and undone like any answer, and all the results follow it. New jobs,
+the examples and old files start as full. The lean set starts from the full set, and keeps FIG. 1's
+corner, the cuts and the enlarged views, in the same order.
+
+1. **A moved view stays** if it's crowded, with more than three moving parts or two in one spot, or
+   if one of its parts is ticked "Separate figure" under Motion. A tick on a side that's left out as
+   a mirror image or as identical counts for its partner. A tick goes when its part stays put, and
+   has no bearing on the full set, or on which parts are partners or alike.
+2. **As few outside figures are kept as will do.** No side is added, but a second perspective from
+   the opposite corner may be, as FIG. 2. Each side with features is kept or faced by a perspective,
+   and each cut's line goes on the first kept side that sees it edge on. A side is kept if it's
+   marked "Draw anyway", is said to match its opposite and doesn't, or is the parent of an enlarged
+   view or of a moved view that stays. A tie goes against the second perspective, and then to the
+   choice with the earliest side that the other lacks: front, rear, right, left, top, bottom.
+3. **A dropped moved view becomes broken lines** on its parent or, if that side was dropped, on the
+   perspective that faces it, however many gather there. That figure's caption names the parts.
+4. **A dropped side is listed as left out,** with the perspective that shows it. Sides that the full
+   set leaves out keep their reasons, but one whose opposite was dropped cites the perspective that
+   faces the opposite.
+
+Where the ticket for the lean set was silent:
+
+- A moved view has every moving part that it shows. So a hidden part where two cuts cross counts in
+  the moved view of each, and a tick on it keeps both.
+- A crowded view has its remark even if it's also ticked, and only in the lean set.
+- Enlarged views keep their remarks, even about a part whose side was dropped. The second
+  perspective has no remark.
+- A tick lasts through a change from one motion to another, and leaves an unsaved change open. A
+  button in Matches doesn't copy it to the partner.
+
 ## Where the brief was silent
 
 - **A partner doesn't count as showing a feature.** When a side is left out as a mirror image, the
