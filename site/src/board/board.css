@@ -64,6 +64,11 @@
 
 .left-out svg { opacity: 0.6; }
 
+/* If the box needs more room than two rows give it, every row grows alike. */
+@media screen and (width > 640px) {
+  .board { grid-auto-rows: 1fr; }
+}
+
 @media screen and (max-width: 640px) {
   .board { grid-template-columns: repeat(2, minmax(0, 1fr)); gap: 0.5rem; padding: 0.75rem; }
   .middle { grid-area: 1 / 1 / auto / span 2; }

@@ -1,7 +1,8 @@
 /* A finger turns the box sideways, and can still scroll the page past it. */
 svg {
   width: 100%;
-  height: max(16rem, 32vh);
+  height: auto;
+  max-height: max(16rem, 32vh);
   overflow: visible;
   cursor: grab;
   touch-action: pan-y;
