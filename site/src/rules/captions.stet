@@ -1,8 +1,10 @@
 // Draft captions, in the style of a patent's "Brief Description of the Drawings".
 import ./areas { area_letters }
 import ./box { Side }
+import ./features { Feature }
 import ./figures { Figure, View }
 import ./job { Job }
+import ./lean { is_crowded }
 import ./meanings { opposite_of }
 import ./plan { Omission, Plan }
 import ./sides { excuse_for, is_disputed }
@@ -35,7 +37,16 @@ pub fn caption(job: Job, plan: Plan, figure: Figure) -> Text {
     }
   }
 
-  "FIG. {figure.number} is {description(job, plan, figure)}."
+  "FIG. {figure.number} is {description(job, plan, figure)}.{broken_lines(job, plan, figure)}"
+}
+
+fn broken_lines(job: Job, plan: Plan, figure: Figure) -> Text {
+  parts = plan.in_broken_lines(job.features.all, figure.view)
+  if parts.is_empty() { "" } else { " The broken lines show {moves(parts)}." }
+}
+
+fn moves(parts: [Feature]) -> Text {
+  listed_once(parts.filter_map(part => "{the(part.name)} {(try part.motion).moved}"))
 }
 
 fn description(job: Job, plan: Plan, figure: Figure) -> Text {
@@ -53,10 +64,7 @@ fn description(job: Job, plan: Plan, figure: Figure) -> Text {
       "a {side.label} {kind} view of {object}{twin_clause(plan, side.opposite())}"
     }
     :cutaway(_) => "a sectional view taken along line {number}–{number} of {parent(figure)}, showing {names(shown)}"
-    :moved(_) => {
-      moves = shown.filter_map(feature => "{the(feature.name)} {(try feature.motion).moved}")
-      "a view similar to {parent(figure)}, with {listed_once(moves)}"
-    }
+    :moved(_) => "a view similar to {parent(figure)}, with {moves(shown)}"
     :enlarged(_, _) => {
       area = area_letters(plan.figures, figure)
       "an enlarged view of area {area} of {parent(figure)}, showing {names(shown)}"
@@ -88,6 +96,8 @@ pub fn remark(job: Job, plan: Plan, figure: Figure) -> Text? {
     :outside(side) if is_disputed(job, side) => "It doesn't match the {side.opposite().label}."
     :outside(side) if excuse_for(job, side) is not none =>
       "It's only drawn to carry a section line."
+    :moved(surface) if plan.is_lean and is_crowded(job.features.all, surface) =>
+      "Too crowded for broken lines."
     :enlarged(_, _) => {
       numerals = plan.sharers.filter(it => it.figure == figure.number).map(it => "{it.numeral}")
       if numerals.is_empty() { return none }

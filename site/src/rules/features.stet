@@ -19,7 +19,8 @@ pub table Motion | label: Str    | moved: Str {
   detaches       | "Comes off"   | "removed"
 }
 
-// `numeral` is the reference numeral that labels it in every figure.
+// `numeral` is the reference numeral that labels it in every figure. `is_separate` asks for a
+// figure of it moved, even in the lean set.
 pub data Feature {
   key numeral: Int = 0,
   name: Text,
@@ -27,6 +28,7 @@ pub data Feature {
   shape: Shape = :round,
   is_small: Bool = false,
   motion: Motion? = none,
+  is_separate: Bool = false,
 }
 
 pub fn Feature.moves(self) -> Bool { @motion is not none }

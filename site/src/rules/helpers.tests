@@ -1,5 +1,5 @@
 import ./box { Cell, Side, Spot, Third, all_spots, thirds }
-import ./features { Feature, Features }
+import ./features { Feature, Features, Motion }
 import ./job { Job, Pair }
 import ./symmetry
 
@@ -14,6 +14,10 @@ pub fn inside(name: Str, across: Third, down: Third, back: Third) -> Feature {
 pub fn small(feature: Feature) -> Feature { Feature { ..feature, is_small: true } }
 
 pub fn turning(feature: Feature) -> Feature { Feature { ..feature, motion: :turns } }
+
+pub fn moving(feature: Feature, motion: Motion) -> Feature { Feature { ..feature, motion } }
+
+pub fn ticked(feature: Feature) -> Feature { Feature { ..feature, is_separate: true } }
 
 // A tiny part in each of the 27 places inside, and then in the 54 outside. No two are alike.
 pub fn tiny_everywhere() -> List<Feature> {

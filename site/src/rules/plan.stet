@@ -15,8 +15,22 @@ import ./sides { Excuse, excuse_for, has_features, is_fair }
 
 pub data Omission { key side: Side, excuse: Excuse }
 
-pub data Plan { figures: FigureList, omissions: List<Omission>, sharers: List<Sharer> }
+// `dropped_moves` has the sides and cuts whose moved views have given way to broken lines.
+pub data Plan {
+  figures: FigureList,
+  omissions: List<Omission>,
+  sharers: List<Sharer>,
+  is_lean: Bool = false,
+  dropped_moves: List<Surface> = [],
+}
 
+// The parts whose second positions are added to this view in broken lines.
+pub fn Plan.in_broken_lines(self, features: [Feature], view: View) -> List<Feature> {
+  surfaces = @dropped_moves.filter(surface => surface.view() == view)
+  features.filter(feature => feature.moves() and surfaces.any(surface => surface.has(feature)))
+}
+
+// This is the full set, which lean.stet starts from.
 pub fn plan_for(job: Job) -> Plan {
   // Every feature is visible in at least one figure. A partner doesn't count as showing it.
   claim every feature in job.features.all {

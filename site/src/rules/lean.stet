@@ -1,0 +1,54 @@
+// Trims the full set of figures to a lean one, in which broken lines stand for moved views.
+import ./box { Side }
+import ./enlargements { Sharer }
+import ./features { Feature }
+import ./figures { FigureList, Surface }
+import ./job { Job }
+import ./plan { Plan, plan_for }
+
+pub data Plans { full: Plan, lean: Plan }
+
+pub fn plans_for(job: Job) -> Plans {
+  full = plan_for(job)
+  dropped_moves = full.figures.all.filter_map(figure => {
+    :moved(surface) = figure.view else return none
+    if stays_separate(job, full.figures, surface) { none } else { surface }
+  })
+
+  var figures = FigureList()
+  for figure in full.figures.all {
+    if figure.view is :moved(surface) and dropped_moves.has(surface) { continue }
+    figures.add(figure.view)
+  }
+
+  sharers = renumbered(full.sharers, full.figures, figures)
+  lean = Plan { figures, omissions: full.omissions, sharers, is_lean: true, dropped_moves }
+  Plans { full, lean }
+}
+
+// Whether the moved view of this side or cut is still a figure of its own.
+fn stays_separate(job: Job, full: FigureList, surface: Surface) -> Bool {
+  features = job.features.all
+  if is_crowded(features, surface) or has_tick(features, surface) { return true }
+
+  // A side that has features is only left out of the full set as a twin, whose partners are here.
+  :side(side) = surface else return false
+  not full.has(:outside(side.opposite())) and has_tick(features, :side(side.opposite()))
+}
+
+pub fn is_crowded(features: [Feature], surface: Surface) -> Bool {
+  moving = features.filter(feature => feature.moves() and surface.has(feature))
+  moving.size > 3 or moving.any(part => moving.count(other => other.place == part.place) > 1)
+}
+
+fn has_tick(features: [Feature], surface: Surface) -> Bool {
+  features.any(feature => feature.is_separate and feature.moves() and surface.has(feature))
+}
+
+fn renumbered(sharers: [Sharer], full: FigureList, lean: FigureList) -> List<Sharer> {
+  sharers.map(sharer => {
+    figure = lean.all.first_where(it => it.view == full.all[sharer.figure - 1].view)
+      else panic("the lean set keeps every enlarged view")
+    Sharer { ..sharer, figure: figure.number }
+  })
+}

@@ -1,0 +1,94 @@
+import ./captions { caption, remark }
+import ./helpers { Answers, inside, job_with, moving, outside, small, ticked, turning }
+import ./job { Pair }
+
+fn captions_of(job: Job) -> List<Text> {
+  lean = plans_for(job).lean
+  lean.figures.all.map(figure => caption(job, lean, figure))
+}
+
+fn remarks_of(job: Job, plan: Plan) -> List<Text> {
+  plan.figures.all.filter_map(figure => remark(job, plan, figure))
+}
+
+fn moved_views(job: Job) -> Int {
+  plans_for(job).lean.figures.all.count(figure => figure.view is :moved(_))
+}
+
+const three_controls: List<Feature> = [
+  moving(outside("knob", :front, 0, 0), :turns),
+  moving(outside("key", :front, 1, 0), :presses),
+  moving(outside("flap", :front, 2, 0), :opens),
+]
+
+test "three moving parts in their own spots go in broken lines, whatever stays put beside them" {
+  job = Job { ..job_with(three_controls + [outside("lamp", :front, 0, 0)]), requested: [:front] }
+  expect captions_of(job) == [
+    "FIG. 1 is a front, top and right side perspective view of the gadget.",
+    "FIG. 2 is a front elevation view of the gadget. "
+      + "The broken lines show the knob turned, the key pressed and the flap open.",
+  ]
+}
+
+test "a fourth moving part, or two in one spot, keep the moved view, which says why" {
+  [knob, key, flap] = three_controls else panic("there are three")
+  job = job_with(
+    each(
+      three_controls + [moving(outside("tray", :front, 1, 2), :slides)],
+      [knob, Feature { ..key, place: knob.place }, flap],
+      [ticked(knob), knob],
+    )
+  )
+  plans = plans_for(job)
+  expect plans.lean.figures == plans.full.figures
+  expect captions_of(job).all(it => not it.contains("broken"))
+  expect remarks_of(job, plans.lean) == ["Too crowded for broken lines."]
+  expect remarks_of(job, plans.full) == []
+}
+
+test "a tick keeps the moved view without a remark, but only on a part that moves" {
+  job = job_with([ticked(turning(outside("dial", :top)))])
+  expect moved_views(job) == 1 and remarks_of(job, plans_for(job).lean) == []
+  expect moved_views(job_with([turning(outside("dial", :top)), ticked(outside("lamp", :top))])) == 0
+}
+
+test "a tick counts for the partner only while its own side is left out" {
+  knobs = [turning(outside("knob", :right)), ticked(turning(outside("knob", :left)))]
+  var job = Job { ..job_with(knobs), width: Pair { likeness: each(:mirrored, :identical) } }
+  expect plans_for(job).lean.figures.has(:moved(:side(:right)))
+  job.requested.push(:left)
+  expect plans_for(job).lean.figures.has(:moved(:side(:left))) and moved_views(job) == 1
+}
+
+test "a tick on a part where two cuts cross keeps the moved view of each" {
+  (cam, gear) = (inside("cam", 0, 0, 1), inside("gear", 1, 2, 0))
+  still = [inside("cell", 2, 2, 1), inside("coil", 1, 0, 2)]
+  shaft = turning(inside("shaft", 1, 1, 1))
+  others: List<Feature> = [turning(cam), turning(gear)] + still
+  expect moved_views(job_with([shaft] + others)) == 0
+  expect moved_views(job_with([ticked(shaft)] + others)) == 2
+}
+
+test "an enlarged view keeps its remark under its new number" {
+  screws = [Side.front, Side.top].map(side => small(outside("screw", side)))
+  job = job_with(screws + [turning(outside("dial", :front, 0, 0))])
+  lean = plans_for(job).lean
+  last = lean.figures.all[lean.figures.all.size - 1]
+  expect last.view is :enlarged(_, _) and remark(job, lean, last) == "It also stands for 14."
+}
+
+fn with_ticks(job: Job, is_separate: Bool) -> Job {
+  var changed = job
+  for feature in job.features.all { changed.features.update(Feature { ..feature, is_separate }) }
+  changed
+}
+
+test "the full set reads the same, whatever is ticked" (answers: Answers) {
+  job = answers.named_job()
+  full = plans_for(job).full
+  for other in [with_ticks(job, false), with_ticks(job, true)] {
+    expect plans_for(other).full == full
+    expect captions.as_text(other, full) == captions.as_text(job, full)
+    expect remarks_of(other, full) == remarks_of(job, full)
+  }
+}
