@@ -28,7 +28,7 @@ pub view Board() {
       <Tile
         subject={:outside(omission.side)}
         heading="No {omission.side.label} view"
-        note={captions.short_reason(omission)}
+        note={captions.short_reason(desk.plan, omission)}
         sketch={sketch_of(desk.job, :outside(omission.side))}
       />
     }

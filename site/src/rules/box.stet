@@ -112,4 +112,8 @@ pub fn Corner.side(self, axis: Axis) -> Side {
   if is_far { axis.far() } else { axis.near() }
 }
 
+pub fn Corner.opposite(self) -> Corner {
+  Corner { is_rear: not @is_rear, is_left: not @is_left, is_bottom: not @is_bottom }
+}
+
 pub fn Corner.faces(self, side: Side) -> Bool { @side(side.axis) == side }

@@ -5,7 +5,7 @@ import ./features { Feature }
 import ./figures { Figure, View }
 import ./job { Job }
 import ./lean { is_crowded }
-import ./meanings { opposite_of }
+import ./meanings { is_home_of, opposite_of }
 import ./plan { Omission, Plan }
 import ./sides { excuse_for, is_disputed }
 import ./wording { capitalized, listed_once, names, the }
@@ -81,14 +81,14 @@ fn twin_clause(plan: Plan, twin: Side) -> Text {
   match omission.excuse {
     :twin(:mirrored) => ", the {twin.label} being a mirror image thereof"
     :twin(:identical) => ", the {twin.label} being identical thereto"
-    :plain => ""
+    :plain | :faced => ""
   }
 }
 
 // Explains a figure that someone might not expect to find in the list.
 pub fn remark(job: Job, plan: Plan, figure: Figure) -> Text? {
   match figure.view {
-    :perspective(_) => {
+    :perspective(_) if figure.number == 1 => {
       twins = plan.omissions.filter(it => it.excuse is :twin(_)).map(it => the(it.side.label))
       if twins.is_empty() { return none }
       "Taken from this corner to show the features on {wording.listed(twins)}."
@@ -107,31 +107,46 @@ pub fn remark(job: Job, plan: Plan, figure: Figure) -> Text? {
   }
 }
 
-pub fn short_reason(omission: Omission) -> Text {
+pub fn short_reason(plan: Plan, omission: Omission) -> Text {
   match omission.excuse {
     :plain => "Plain"
+    :faced => "In FIG. {figure_showing(plan, omission.side)}"
     :twin(:mirrored) => "Mirrors {omission.side.opposite().name}"
     :twin(:identical) => "Same as {omission.side.opposite().name}"
   }
 }
 
 pub fn reason(plan: Plan, omission: Omission) -> Text {
-  // A twin's reason cites the figure of its opposite side.
+  // A twin's reason cites the figure of its opposite side, and a dropped side's says where it is.
   claim if omission.excuse is :twin(_) {
     any figure in plan.figures.all {
-      figure.view == :outside(opposite_of(omission.side))
+      is_home_of(plan.figures, figure.view, :side(opposite_of(omission.side)))
+        and result.ends_with(" FIG. {figure.number}.")
+    }
+  }
+
+  claim if omission.excuse == :faced {
+    any figure in plan.figures.all {
+      is_home_of(plan.figures, figure.view, :side(omission.side))
         and result.ends_with(" FIG. {figure.number}.")
     }
   }
 
   side = omission.side
-  :twin(likeness) = omission.excuse else return "The {side.label} carries no features."
+  match omission.excuse {
+    :plain => "The {side.label} carries no features."
+    :faced => "The {side.label} is shown in FIG. {figure_showing(plan, side)}."
+    :twin(likeness) => {
+      relation = if likeness == :mirrored { "a mirror image of" } else { "identical to" }
+      "The {side.label} is {relation} the {side.opposite().label}, "
+        + "and each of its features has a partner in FIG. {figure_showing(plan, side.opposite())}."
+    }
+  }
+}
 
-  twin = plan.figures.all.first_where(figure => figure.view == :outside(side.opposite()))
-    else panic("a side is only left out as a twin if its opposite is drawn")
-  relation = if likeness == :mirrored { "a mirror image of" } else { "identical to" }
-  "The {side.label} is {relation} the {side.opposite().label}, "
-    + "and each of its features has a partner in FIG. {twin.number}."
+fn figure_showing(plan: Plan, side: Side) -> Int {
+  plan.figures.home_of(:side(side))?.number
+    else panic("a side that has features is drawn, or faced by a perspective")
 }
 
 // The whole list as plain text, to paste into a quote or a draft application.

@@ -111,6 +111,13 @@ pub fn FigureList.add(edit self, view: View) {
   @all.push(Figure { number: @all.size + 1, view, parent })
 }
 
+// The figure of a side or a cut or, for a side that has none, the perspective that faces it.
+pub fn FigureList.home_of(self, surface: Surface) -> Figure? {
+  if @all.first_where(figure => figure.view == surface.view()) is some(own) { return own }
+  :side(side) = surface else return none
+  @all.first_where(figure => figure.view is :perspective(corner) and corner.faces(side))
+}
+
 pub fn FigureList.showing(self, feature: Feature) -> List<Figure> {
   @all.filter(figure => figure.view.shows(feature))
 }

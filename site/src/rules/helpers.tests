@@ -45,6 +45,14 @@ pub fn job_with(features: [Feature]) -> Job {
   Job { title: "gadget", features: Features.of(features) }
 }
 
+// A bare box whose lean set is two perspectives.
+pub fn button_box() -> Job {
+  buttons = [Side.right, Side.left].map(side => moving(outside("button", side), :presses))
+  battery = moving(outside("battery", :bottom), :detaches)
+  features = Features.of([outside("dial", :front)] + buttons + [battery])
+  Job { ..Job(), features, width: Pair { likeness: :mirrored } }
+}
+
 // What a generated job is made from. Features would seldom match by chance, so each one says
 // whether it's to be left without a partner.
 pub data Answers {

@@ -1,10 +1,12 @@
-// Trims the full set of figures to a lean one, in which broken lines stand for moved views.
+// Trims the full set of figures to a lean one, in which perspectives stand for sides, and broken
+// lines for moved views.
 import ./box { Side }
 import ./enlargements { Sharer }
 import ./features { Feature }
-import ./figures { FigureList, Surface }
+import ./figures { FigureList, Surface, View }
 import ./job { Job }
-import ./plan { Plan, plan_for }
+import ./outsides { Outsides, choose_outsides }
+import ./plan { Omission, Plan, plan_for }
 
 pub data Plans { full: Plan, lean: Plan }
 
@@ -15,15 +17,29 @@ pub fn plans_for(job: Job) -> Plans {
     if stays_separate(job, full.figures, surface) { none } else { surface }
   })
 
+  inner = full.figures.all.map(figure => figure.view).filter(view => match view {
+    :perspective(_) | :outside(_) => false
+    :moved(surface) => not dropped_moves.has(surface)
+    :cutaway(_) | :enlarged(_, _) => true
+  })
+
+  :perspective(corner) = full.figures.all[0].view else panic("FIG. 1 is a perspective")
+  outsides = choose_outsides(job, full.figures, corner, inner)
   var figures = FigureList()
-  for figure in full.figures.all {
-    if figure.view is :moved(surface) and dropped_moves.has(surface) { continue }
-    figures.add(figure.view)
+  figures.add(:perspective(corner))
+  if outsides.has_second { figures.add(:perspective(corner.opposite())) }
+  for side in Side.all {
+    if outsides.keeps(side) { figures.add(:outside(side)) }
   }
 
+  for view in inner { figures.add(view) }
+
+  omissions = Side.all.filter(side => not outsides.keeps(side)).map(side => {
+    full.omissions.first_where(it => it.side == side) else Omission { side, excuse: :faced }
+  })
+
   sharers = renumbered(full.sharers, full.figures, figures)
-  lean = Plan { figures, omissions: full.omissions, sharers, is_lean: true, dropped_moves }
-  Plans { full, lean }
+  Plans { full, lean: Plan { figures, omissions, sharers, is_lean: true, dropped_moves } }
 }
 
 // Whether the moved view of this side or cut is still a figure of its own.

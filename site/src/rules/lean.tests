@@ -1,4 +1,6 @@
-import ./captions { caption, remark }
+import ./box { thirds }
+import ./captions { caption, reason, remark }
+import ./examples
 import ./helpers { Answers, inside, job_with, moving, outside, small, ticked, turning }
 import ./job { Pair }
 
@@ -70,10 +72,12 @@ test "a tick on a part where two cuts cross keeps the moved view of each" {
 }
 
 test "an enlarged view keeps its remark under its new number" {
+  // The top is dropped, though its screw is why the view has a remark.
   screws = [Side.front, Side.top].map(side => small(outside("screw", side)))
   job = job_with(screws + [turning(outside("dial", :front, 0, 0))])
   lean = plans_for(job).lean
   last = lean.figures.all[lean.figures.all.size - 1]
+  expect last.number == 3 and not lean.figures.has(:outside(:top))
   expect last.view is :enlarged(_, _) and remark(job, lean, last) == "It also stands for 14."
 }
 
@@ -91,4 +95,64 @@ test "the full set reads the same, whatever is ticked" (answers: Answers) {
     expect captions.as_text(other, full) == captions.as_text(job, full)
     expect remarks_of(other, full) == remarks_of(job, full)
   }
+}
+
+fn reasons_of(job: Job) -> List<Text> {
+  lean = plans_for(job).lean
+  lean.omissions.map(omission => reason(lean, omission))
+}
+
+test "the lean sharpener does without a second perspective that would only tie" {
+  expect captions_of(examples.sharpener()) == [
+    "FIG. 1 is a front, top and left side perspective view of the electric pencil sharpener.",
+    "FIG. 2 is a front elevation view of the electric pencil sharpener. The broken lines show the shavings drawer slid out.",
+    "FIG. 3 is a right side elevation view of the electric pencil sharpener, the left side being a mirror image thereof.",
+    "FIG. 4 is a sectional view taken along line 4–4 of FIG. 2, showing the helical cutter, the stop switch and the motor.",
+    "FIG. 5 is an enlarged view of area A of FIG. 4, showing the stop switch.",
+  ]
+  expect reasons_of(examples.sharpener()) == [
+    "The rear carries no features.",
+    "The left side is a mirror image of the right side, and each of its features has a partner in FIG. 3.",
+    "The top is shown in FIG. 1.",
+    "The bottom carries no features.",
+  ]
+}
+
+test "the lean padlock's section line moves to the bottom" {
+  expect captions_of(examples.padlock()) == [
+    "FIG. 1 is a rear, top and right side perspective view of the padlock. The broken lines show the shackle open.",
+    "FIG. 2 is a front elevation view of the padlock, the rear being identical thereto.",
+    "FIG. 3 is a bottom plan view of the padlock.",
+    "FIG. 4 is a sectional view taken along line 4–4 of FIG. 3, showing the locking cam, the cylinder and the spring. The broken lines show the locking cam turned.",
+    "FIG. 5 is an enlarged view of area A of FIG. 3, showing the keyway.",
+  ]
+}
+
+test "a second perspective stands for two sides, one of them a twin's opposite" {
+  job = helpers.button_box()
+  expect captions_of(job) == [
+    "FIG. 1 is a front, top and left side perspective view of the invention.",
+    "FIG. 2 is a rear, bottom and right side perspective view of the invention. The broken lines show the button pressed and the battery removed.",
+  ]
+  expect reasons_of(job) == [
+    "The front is shown in FIG. 1.",
+    "The rear carries no features.",
+    "The right side is shown in FIG. 2.",
+    "The left side is a mirror image of the right side, and each of its features has a partner in FIG. 2.",
+    "The top carries no features.",
+    "The bottom is shown in FIG. 2.",
+  ]
+  expect remarks_of(job, plans_for(job).lean)
+    == ["Taken from this corner to show the features on the left side."]
+}
+
+test "any number of parts gather on a perspective, in the order of their numerals" {
+  parts = [Side.top, Side.front, Side.right].flat_map(
+    side => thirds.map(column => turning(outside("{side.name} dial {column % 2}", side, column)))
+  )
+  expect captions_of(job_with(parts)) == [
+    "FIG. 1 is a front, top and right side perspective view of the gadget. The broken lines show "
+      + "the top dial 0 turned, the top dial 1 turned, the front dial 0 turned, "
+      + "the front dial 1 turned, the right dial 0 turned and the right dial 1 turned.",
+  ]
 }

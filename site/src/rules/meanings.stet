@@ -219,3 +219,13 @@ pub spec fn has_one_perspective(figures: FigureList) -> Bool {
   figures.all.size >= 1
     and every i, figure in figures.all { (figure.view is :perspective(_)) == (i == 0) }
 }
+
+// Whether this is the side's or the cut's own view, or the perspective that stands for a side which
+// has none.
+pub spec fn is_home_of(figures: FigureList, view: View, surface: Surface) -> Bool {
+  match surface {
+    :cut(plane) => view == :cutaway(plane)
+    :side(side) if figures.has(:outside(side)) => view == :outside(side)
+    :side(side) => view is :perspective(corner) and meets_at(side, corner)
+  }
+}

@@ -26,7 +26,7 @@ pub data Plan {
 
 // The parts whose second positions are added to this view in broken lines.
 pub fn Plan.in_broken_lines(self, features: [Feature], view: View) -> List<Feature> {
-  surfaces = @dropped_moves.filter(surface => surface.view() == view)
+  surfaces = @dropped_moves.filter(surface => @figures.home_of(surface)?.view == view)
   features.filter(feature => feature.moves() and surfaces.any(surface => surface.has(feature)))
 }
 

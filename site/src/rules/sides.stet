@@ -4,14 +4,17 @@ import ./job { Job }
 import ./meanings { is_false_twin, is_plain, is_true_twin, said_of, sides_match }
 import ./symmetry { Likeness }
 
-// Why a side is left out. A twin is like its opposite side.
-pub type Excuse = plain | twin(Likeness)
+// Why a side is left out. A twin is like its opposite side, and only the lean set leaves out a side
+// because it's faced by a perspective.
+pub type Excuse = plain | twin(Likeness) | faced
 
+// Whether the full set may leave a side out for this reason.
 pub spec fn is_fair(job: Job, side: Side, excuse: Excuse) -> Bool {
   match excuse {
     :plain => is_plain(job, side)
     :twin(likeness) =>
       said_of(job, side) == likeness and sides_match(job.features.all, side, likeness)
+    :faced => false
   }
 }
 
