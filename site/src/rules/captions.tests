@@ -1,7 +1,8 @@
 import ./examples
 import ./features { Feature, Features, Motion }
-import ./helpers { Answers, gaps, job_with, outside, small, tiny_everywhere }
+import ./helpers { Answers, gaps, job_with, loose_job, outside, small, tiny_everywhere }
 import ./job { Pair }
+import ./lean { plans_for }
 import ./plan { plan_for }
 
 test "the padlock's captions name each parent, moving part and twin" {
@@ -79,11 +80,24 @@ fn number_of(plan: Plan, side: Side) -> Int? {
   plan.figures.all.find_where(figure => figure.view == :outside(side)).map(at => at + 1)
 }
 
+fn is_left_out_as_twin(job: Job, side: Side) -> Bool {
+  number_of(plan_for(job), side) is none and not job.features.on(side).is_empty()
+}
+
+// The first figure that shows a side's features square on, or else at all.
+fn number_showing(job: Job, plan: Plan, side: Side) -> Int {
+  number_of(plan, side) else plan.figures.showing(job.features.on(side)[0])[0].number
+}
+
 fn expected_area(plan: Plan, figure: Figure) -> Text {
   alphabet = "A B C D E F G H I J K L M N O P Q R S T U V W X Y Z".split(' ').list()
   areas = ["", "A", "B", "C"].flat_map(first => alphabet.map(last => "{first}{last}"))
   enlarged = plan.figures.all.filter(it => it.view is :enlarged(_, _))
   areas[enlarged.find(figure) else panic("that isn't an enlarged view")]
+}
+
+fn expected_moves(parts: [Feature]) -> Text {
+  in_a_series(parts.filter_map(part => "the {part.name} {moved_words(try part.motion)}"))
 }
 
 fn expected_description(job: Job, plan: Plan, figure: Figure) -> Text {
@@ -101,19 +115,14 @@ fn expected_description(job: Job, plan: Plan, figure: Figure) -> Text {
     :outside(side) => {
       (name, kind, opposite) = side_words(side)
       start = "a {name} {kind} view of the gadget"
-      if number_of(plan, opposite) is not none or job.features.on(opposite).is_empty() {
-        return start
-      }
+      if not is_left_out_as_twin(job, opposite) { return start }
 
       is_mirrored = job.pair(side.axis).likeness == :mirrored
       relation = if is_mirrored { "a mirror image thereof" } else { "identical thereto" }
       "{start}, the {side_words(opposite).0} being {relation}"
     }
     :cutaway(_) => "a sectional view taken along line {own}–{own} of FIG. {from}, showing {parts}"
-    :moved(_) => {
-      moves = shown.filter_map(feature => "the {feature.name} {moved_words(try feature.motion)}")
-      "a view similar to FIG. {from}, with {in_a_series(moves)}"
-    }
+    :moved(_) => "a view similar to FIG. {from}, with {expected_moves(shown)}"
     :enlarged(_, _) =>
       "an enlarged view of area {expected_area(plan, figure)} of FIG. {from}, showing {parts}"
   }
@@ -122,24 +131,38 @@ fn expected_description(job: Job, plan: Plan, figure: Figure) -> Text {
 fn expected_reason(job: Job, plan: Plan, side: Side) -> Text {
   (name, _, opposite) = side_words(side)
   if job.features.on(side).is_empty() { return "The {name} carries no features." }
+  if not is_left_out_as_twin(job, side) {
+    return "The {name} is shown in FIG. {number_showing(job, plan, side)}."
+  }
+
   is_mirrored = job.pair(side.axis).likeness == :mirrored
   relation = if is_mirrored { "a mirror image of" } else { "identical to" }
   "The {name} is {relation} the {side_words(opposite).0}, "
-    + "and each of its features has a partner in FIG. {number_of(plan, opposite) else 0}."
+    + "and each of its features has a partner in FIG. {number_showing(job, plan, opposite)}."
 }
 
-test "the list has a caption for each figure, and a reason for each other side" (answers: Answers) {
-  job = answers.named_job()
-  plan = plan_for(job)
+fn expect_list(job: Job, plan: Plan) {
   var expected: List<Text> = ["BRIEF DESCRIPTION OF THE DRAWINGS", ""]
   for at, figure in plan.figures.all {
-    expected.push("FIG. {at + 1} is {expected_description(job, plan, figure)}.")
+    broken = if plan.is_lean { plan.in_broken_lines(job.features.all, figure.view) } else { [] }
+    more = if broken.is_empty() { "" } else { " The broken lines show {expected_moves(broken)}." }
+    expected.push("FIG. {at + 1} is {expected_description(job, plan, figure)}.{more}")
   }
 
   left_out = Side.all.filter(side => number_of(plan, side) is none)
   if not left_out.is_empty() { expected += ["", "VIEWS LEFT OUT", ""] }
   expected += left_out.map(side => expected_reason(job, plan, side))
   expect as_text(job, plan) == "{expected.join("\n")}\n"
+}
+
+test "the list has a caption for each figure, and a reason for each other side" (answers: Answers) {
+  job = answers.named_job()
+  expect_list(job, plan_for(job))
+}
+
+test "so has the lean set's" (seed: u32) {
+  job = loose_job(seed)
+  expect_list(job, plans_for(job).lean)
 }
 
 // The list for this job, when its title and every second name have `gap` between their words.

@@ -1,7 +1,8 @@
+import random
 import ./box { Cell, Side, Spot, Third, all_spots, thirds }
 import ./features { Feature, Features, Motion }
 import ./job { Job, Pair }
-import ./symmetry
+import ./symmetry { Likeness }
 
 pub fn outside(name: Str, side: Side, column: Third = 1, row: Third = 1) -> Feature {
   Feature { name, place: :outside(side, Spot { column, row }) }
@@ -88,4 +89,35 @@ pub fn Answers.named_job(self) -> Job {
   })
 
   Answers { ..self, features }.job()
+}
+
+// Half of all generated features are tiny and half are ticked, so few sides could be dropped. These
+// jobs have fewer of each, and more that moves or is hidden.
+pub fn loose_job(seed: u32) -> Job {
+  var rng = random.new(seed)
+  pairs = List.filled_by(3, _ => Pair {
+    distance: 4 + rng.below(7),
+    likeness: [none, none, some(Likeness.mirrored), some(Likeness.identical)][rng.below(4)],
+  })
+
+  features = List.filled_by(rng.below(13), _ => {
+    name = part_names[rng.below(part_names.size)]
+    (column, row) = (thirds[rng.below(3)], thirds[rng.below(3)])
+    placed = if rng.below(3) == 0 {
+      inside(name, column, row, thirds[rng.below(3)])
+    } else {
+      outside(name, Side.all[rng.below(6)], column, row)
+    }
+
+    motion = Motion.all.get(rng.below(9))
+    (Feature { ..placed, motion, is_small: rng.below(8) == 0 }, rng.below(10) == 0)
+  })
+
+  requested = Side.all.get(rng.below(20))
+  var job = Answers { features, depth: pairs[0], width: pairs[1], height: pairs[2], requested }.job()
+  for feature in copy job.features.all {
+    if feature.moves() and rng.below(10) == 0 { job.features.update(ticked(feature)) }
+  }
+
+  job
 }
