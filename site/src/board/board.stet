@@ -21,7 +21,7 @@ pub view Board() {
         subject={figure.view}
         heading="FIG. {figure.number}"
         note={captions.title(figure.view)}
-        sketch={marked_sketch(desk.job, desk.plan.figures, figure)}
+        sketch={marked_sketch(desk.job, desk.plan, figure)}
       />
     }
     for omission in desk.plan.omissions {

@@ -1,9 +1,12 @@
-import ../rules/box { Axis, Place, Side, all_spots, thirds }
+import ../rules/box { Axis, Place, Side, Spot, all_spots, thirds }
 import ../rules/captions { caption }
 import ../rules/features { Feature, Motion, Shape }
 import ../rules/figures { Surface }
-import ../rules/helpers { Answers, inside, job_with, outside, small, tiny_everywhere }
+import ../rules/helpers {
+  Answers, inside, job_with, loose_job, moving, outside, small, tiny_everywhere,
+}
 import ../rules/job { Length }
+import ../rules/lean { plans_for }
 import ../rules/plan { plan_for }
 import ./glyphs { Glyph }
 import ./sketch { Label, Stroke }
@@ -16,11 +19,10 @@ fn mark_of(figures: FigureList, child: Figure) -> Text {
   if child.view is :enlarged(_, _) { area_letters(figures, child) } else { "{child.number}" }
 }
 
-test "each cutaway and enlargement is marked on its parent, and nowhere else" (answers: Answers) {
-  job = answers.job()
-  figures = plan_for(job).figures
+fn expect_marks_on_parents(job: Job, plan: Plan) {
+  figures = plan.figures
   for figure in figures.all {
-    found = marks(marked_sketch(job, figures, figure))
+    found = marks(marked_sketch(job, plan, figure))
     for child in figures.all {
       wanted = match child.view {
         :cutaway(_) if child.parent == figure.number => 2
@@ -33,10 +35,21 @@ test "each cutaway and enlargement is marked on its parent, and nowhere else" (a
   }
 }
 
+test "each cutaway and enlargement is marked on its parent, and nowhere else" (answers: Answers) {
+  job = answers.job()
+  expect_marks_on_parents(job, plan_for(job))
+}
+
+test "so it is in the lean set" (seed: u32) {
+  job = loose_job(seed)
+  expect_marks_on_parents(job, plans_for(job).lean)
+}
+
 test "a low, level cut is a line across the lower third, with arrows that look down" {
   job = job_with([outside("dial", :front), inside("cell", 0, 2, 0), inside("coil", 2, 2, 2)])
-  figures = plan_for(job).figures
-  strokes = marked_sketch(job, figures, figures.all[1]).strokes
+  plan = plan_for(job)
+  figures = plan.figures
+  strokes = marked_sketch(job, plan, figures.all[1]).strokes
 
   // The front is 106 units square, and the line overshoots it by 11.
   line = strokes.filter(it => it.ink == :marking).flat_map(it => it.points)
@@ -47,8 +60,9 @@ test "a low, level cut is a line across the lower third, with arrows that look d
 
 test "the circle of an enlarged area is round the tiny feature" {
   job = job_with([small(outside("pin", :front, 2, 0))])
-  figures = plan_for(job).figures
-  strokes = marked_sketch(job, figures, figures.all[1]).strokes
+  plan = plan_for(job)
+  figures = plan.figures
+  strokes = marked_sketch(job, plan, figures.all[1]).strokes
 
   // The circle begins at three o'clock, where it touches the right edge of the upper third.
   start = strokes.filter(it => it.ink == :marking)[0].points[0]
@@ -62,8 +76,9 @@ fn distance(a: Point, b: Point) -> F64 {
 
 test "an area's letter isn't written inside the circle next to it" {
   job = job_with([small(outside("pin", :front, 1, 1)), small(outside("clip", :front, 2, 1))])
-  figures = plan_for(job).figures
-  labels = marked_sketch(job, figures, figures.all[1]).labels
+  plan = plan_for(job)
+  figures = plan.figures
+  labels = marked_sketch(job, plan, figures.all[1]).labels
 
   // The pin's circle is in the middle of the paper, and is 35 units across.
   clip_area = labels.first_where(label => label.text == "B") else panic("area B isn't marked")
@@ -87,9 +102,10 @@ test "each label is nearest to its own circle or line, on a box of any shape" {
   var job = job_with(pins + gears + [outside("dial", each(Side.right, Side.top))])
   for axis in Axis.all { job.pair(axis).distance = each(4, 7, 10) }
 
-  figures = plan_for(job).figures
+  plan = plan_for(job)
+  figures = plan.figures
   for figure in figures.all {
-    sketch = marked_sketch(job, figures, figure)
+    sketch = marked_sketch(job, plan, figure)
     drawn = sketch.strokes.filter(it => it.ink == :marking)
     children = figures.all.filter(it => it.parent == figure.number)
     expect drawn.size == children.size
@@ -105,9 +121,10 @@ test "each label is nearest to its own circle or line, on a box of any shape" {
 test "a long job's sketch doesn't have both an area 12 and a part 12" {
   pins = all_spots.map(it => small(outside("pin {it.column} {it.row}", :front, it.column, it.row)))
   job = job_with(pins + [outside("dial", :top)])
-  figures = plan_for(job).figures
+  plan = plan_for(job)
+  figures = plan.figures
   expect figures.all.size == 12
-  expect marked_sketch(job, figures, figures.all[1]).labels.count(it => it.text == "12") == 1
+  expect marked_sketch(job, plan, figures.all[1]).labels.count(it => it.text == "12") == 1
 }
 
 // What an enlarged view's caption calls its area.
@@ -127,7 +144,7 @@ fn expect_areas_to_be_told_apart(job: Job) {
     areas = plan.figures.all
       .filter(it => it.view is :enlarged(_, _) and it.parent == parent.number)
       .map(it => area_in(caption(job, plan, it)))
-    found = marks(marked_sketch(job, plan.figures, parent))
+    found = marks(marked_sketch(job, plan, parent))
     for area in areas {
       expect found.count(text => text == area) == 1
       expect not taken.has(area)
@@ -193,11 +210,13 @@ fn expect_leaders_to_join(job: Job, figure: Figure, sketch: Sketch) {
 }
 
 fn expect_readable_sketches(job: Job) {
-  figures = plan_for(job).figures
-  for figure in figures.all {
-    sketch = marked_sketch(job, figures, figure)
-    expect_labels_apart(sketch)
-    expect_leaders_to_join(job, figure, sketch)
+  plans = plans_for(job)
+  for plan in [plans.full, plans.lean] {
+    for figure in plan.figures.all {
+      sketch = marked_sketch(job, plan, figure)
+      expect_labels_apart(sketch)
+      expect_leaders_to_join(job, figure, sketch)
+    }
   }
 }
 
@@ -245,9 +264,58 @@ test "that holds on a side of any shape with nine areas of two letters, and thre
     job_with(hidden + seen),
     if side == :top { [up, across, 7] } else { [across, across, up] },
   )
-  figures = plan_for(job).figures
-  sketch = marked_sketch(job, figures, figures.all[1])
+  plan = plan_for(job)
+  figures = plan.figures
+  sketch = marked_sketch(job, plan, figures.all[1])
   expect sketch.labels.size == 16 + 9 + 6
   expect_labels_apart(sketch)
   expect_leaders_to_join(job, figures.all[1], sketch)
+}
+
+test "16 numerals stand apart on a second perspective" (spots: [Spot; 16], lengths: [Length; 3]) {
+  sides = [Side.rear, Side.left, Side.bottom]
+  parts = List.filled_by(16, at => outside("pip", sides[at % 3], spots[at].column, spots[at].row))
+  job = shaped(job_with(parts), lengths)
+  expect plans_for(job).lean.figures.all.size == 2
+  expect_readable_sketches(job)
+}
+
+fn phantom_lines(sketch: Sketch) -> List<Stroke> { sketch.strokes.filter(it => it.ink == :phantom) }
+
+// Each of these jobs' parts is round, and so takes one line.
+test "a sketch has broken lines for the parts that its caption says, as a moved view would" (
+  seed: u32,
+) {
+  job = loose_job(seed)
+  lean = plans_for(job).lean
+  for figure in lean.figures.all {
+    if figure.view is :moved(_) { continue }
+    lines = phantom_lines(marked_sketch(job, lean, figure))
+    expect lines.size == lean.in_broken_lines(job.features.all, figure.view).size
+    expect lines.is_empty() != caption(job, lean, figure).contains("The broken lines show")
+    if not lines.is_empty() and figure.view.surface() is some(surface) {
+      expect lines == phantom_lines(sheets.sketch_of(job, :moved(surface)))
+    }
+  }
+}
+
+test "on a perspective, broken lines are beside their own part, and on the sheet" (
+  spot: Spot,
+  shape: Shape,
+  motion: Motion,
+  lengths: [Length; 3],
+) {
+  for side in Side.all {
+    part = Feature { ..moving(outside("lid", side, spot.column, spot.row), motion), shape }
+    job = shaped(job_with([part, outside("foot", :bottom), outside("plug", :rear)]), lengths)
+    lean = plans_for(job).lean
+    sketch = marked_sketch(job, lean, lean.figures.showing(part)[0])
+    glyph = Glyph(job.features.all[0], job.features, Panel(:side(side), size_of(job)))
+    points = phantom_lines(sketch).flat_map(line => line.points)
+    expect lean.figures.all.size == 2 and not points.is_empty()
+    for point in points {
+      expect point.x.abs() < 100.0 and point.y.abs() < 75.0
+      expect distance(point, glyph.on_paper(Point {}, sketch)) < 4.0 * glyph.radius * sketch.scale
+    }
+  }
 }

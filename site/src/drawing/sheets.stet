@@ -1,5 +1,6 @@
 // A thumbnail sketch of each figure, on paper that's 200 units wide and 150 high.
 import ../rules/box { Place, Side }
+import ../rules/features { Feature }
 import ../rules/figures { Surface, View }
 import ../rules/job { Job }
 import ./glyphs { Glyph, middle_on, room_on }
@@ -10,11 +11,12 @@ import ./space { Camera, Panel, Point, size_of }
 const lens_radius = 62.0
 
 pub fn sketch_of(job: Job, view: View) -> Sketch {
-  sketch_with(job, view, _ => {})
+  sketch_with(job, view, [], _ => {})
 }
 
-// The numerals are written last, so that they keep clear of any labels that `add_marks` writes.
-pub fn sketch_with(job: Job, view: View, add_marks: fn(edit Sketch)) -> Sketch {
+// `broken` has the parts to draw in their second positions, in a view that isn't a moved one. The
+// numerals are written last, so that they keep clear of any labels that `add_marks` writes.
+pub fn sketch_with(job: Job, view: View, broken: [Feature], add_marks: fn(edit Sketch)) -> Sketch {
   (outline, glyphs) = match view {
     :perspective(corner) => perspective(job, Camera.at(corner))
     :outside(side) => square_on(job, :side(side))
@@ -26,9 +28,8 @@ pub fn sketch_with(job: Job, view: View, add_marks: fn(edit Sketch)) -> Sketch {
   var sketch = outline
   for glyph in glyphs { glyph.draw(edit sketch) }
   for glyph in glyphs {
-    if view is :moved(_) and glyph.feature.motion is some(motion) {
-      glyph.draw_moved(edit sketch, motion)
-    }
+    motion = glyph.feature.motion else continue
+    if view is :moved(_) or broken.has(glyph.feature) { glyph.draw_moved(edit sketch, motion) }
   }
 
   add_marks(edit sketch)
