@@ -13,6 +13,7 @@ import ./results/estimate { Estimate }
 import ./results/figure_list { Captions, LeftOut }
 import ./results/printer { BrowserPrinter, Printer }
 import ./results/unfinished { Unfinished }
+import ./set_choice { SetChoice }
 import ./toolbar { Toolbar }
 
 with Printer = BrowserPrinter {}
@@ -39,6 +40,7 @@ view Page() {
   <div class="page" on.keydown={if @listener.press(event, commands) is some(id) { run(id) }}>
     <header class="masthead">
       <h1><Icon name={icons.box}/>"Which Views to Draw"</h1>
+      <SetChoice/>
       <Toolbar/>
     </header>
     <main>

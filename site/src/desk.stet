@@ -1,4 +1,4 @@
-// The job that's open, with its history, and the plan that follows from it.
+// The job that's open, with its history, and the plans that follow from it.
 import storage
 import extra/undo { History }
 import widgets/toasts
@@ -7,7 +7,7 @@ import ./rules/box { Side }
 import ./rules/examples
 import ./rules/intake { is_sound, read_stored }
 import ./rules/job { Job }
-import ./rules/plan { plan_for }
+import ./rules/lean { plans_for }
 
 var history = History<Job>.new()
 var last_field: Text? = none
@@ -22,7 +22,8 @@ live saved = storage.slot(
 
 pub live job = @saved.value
 pub live is_unreadable = @saved.is_unreadable
-pub live plan = plan_for(@job)
+pub live plans = plans_for(@job)
+pub live plan = if @job.is_lean { @plans.lean } else { @plans.full }
 pub live can_undo = @history.can_undo()
 pub live can_redo = @history.can_redo()
 

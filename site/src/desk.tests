@@ -106,6 +106,7 @@ fn give_answer(tab: BrowserTab, answer: Answer, meanwhile: fn()) {
     :partner => tab.click("Make 18 match 16")
     :motion => tab.type("How vent 16 moves", "Turns")
     :draw_anyway => tab.click("Draw anyway: rear")
+    :lean_set => tab.click("Lean set")
     :start_blank => tab.click("New")
     :open_example => tab.click("Instant camera")
     :open_file => tab.type(css("input[type=file]"), "bare.json")
@@ -123,6 +124,7 @@ table Answer   | step: Str {
   partner      | "Matches"
   motion       | "Motion"
   draw_anyway  | "Object"
+  lean_set     | "Object"
   start_blank  | "Object"
   open_example | "Object"
   open_file    | "Object"

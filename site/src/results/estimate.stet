@@ -2,6 +2,7 @@
 import locale
 import storage
 import ../desk
+import ../rules/plan { Plan }
 import ../rules/quote { Kind, Money, Rate, Rates, count_of, subtotal, total }
 
 live rates = storage.slot("rates", Rates {})
@@ -10,11 +11,13 @@ fn set_rate(kind: Kind, rate: Rate) { @rates.change(it => it.per(kind) = rate) }
 
 fn shown(amount: Money) -> Text { locale.number(amount, decimals: 2) }
 
+pub fn price_of(plan: Plan) -> Text { shown(total(plan.figures, @rates.value)) }
+
 pub view Estimate() {
   <section aria-labelledby="estimate-title">
     <header>
       <h2 id="estimate-title">"Estimate"</h2>
-      <b class="total">{shown(total(desk.plan.figures, @rates.value))}</b>
+      <b class="total">{price_of(desk.plan)}</b>
     </header>
     if @rates.is_unreadable {
       <p class="alert warning" role="alert">"Your rates couldn't be read, so these are samples."</p>

@@ -36,11 +36,13 @@ test "the printed page has all the results, and none of the controls" {
   tab = open_tab("/")
   tab.click("Instant camera")
   tab.click("Draw anyway: top")
+  tab.click(each("Full set", "Lean set"))
   tab.click("Copy as text")
   results = for_the_client(tab)
   controls: List<Text> = [
     "Save file",
     "Next",
+    "Lean set",
     "Print",
     "Copy as text",
     "Draw anyway: bottom",

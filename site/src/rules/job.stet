@@ -10,7 +10,8 @@ pub type Length = Int where 4 <= it <= 10
 // What's known about two opposite sides: how far apart they are, and whether they're said to match.
 pub data Pair { distance: Length = 8, likeness: Likeness? = none }
 
-// `requested` has the sides to draw even if they could be left out.
+// `requested` has the sides to draw even if they could be left out, and `is_lean` chooses the
+// lean set of figures over the full one.
 pub data Job {
   title: Text,
   features: Features,
@@ -18,6 +19,7 @@ pub data Job {
   width: Pair = Pair {},
   height: Pair = Pair {},
   requested: List<Side> = [],
+  is_lean: Bool = false,
 }
 
 pub Pair is Json
