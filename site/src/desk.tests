@@ -91,6 +91,7 @@ fn give_answer(tab: BrowserTab, answer: Answer, meanwhile: fn()) {
       tab.type("Name", "engine")
     }
     :partner => tab.click("The right and left sides are identical")
+    :tick => tab.click("Lean set")
     :open_file => tab.add_file("bare.json", "application/json", json.encode(Job()).bytes)
     else => {}
   }
@@ -105,6 +106,7 @@ fn give_answer(tab: BrowserTab, answer: Answer, meanwhile: fn()) {
     :likeness => tab.click("The top and bottom are identical")
     :partner => tab.click("Make 18 match 16")
     :motion => tab.type("How vent 16 moves", "Turns")
+    :tick => tab.click("Separate figure for shavings drawer 14")
     :draw_anyway => tab.click("Draw anyway: rear")
     :lean_set => tab.click("Lean set")
     :start_blank => tab.click("New")
@@ -123,6 +125,7 @@ table Answer   | step: Str {
   likeness     | "Matches"
   partner      | "Matches"
   motion       | "Motion"
+  tick         | "Motion"
   draw_anyway  | "Object"
   lean_set     | "Object"
   start_blank  | "Object"

@@ -1,5 +1,5 @@
 button { gap: 0 0.5rem; }
-small { color: inherit; font-weight: 400; }
+small { color: inherit; font: inherit; font-weight: 400; }
 [aria-pressed="true"] { background: var(--primary); color: var(--primary-foreground); }
 
 @media (max-width: 640px) {

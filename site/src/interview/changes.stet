@@ -34,12 +34,24 @@ pub fn close_outdated() {
   @drafts.retain((feature, _) => features.has(feature))
 }
 
-// The form doesn't ask about motion, so this is the one change to a feature that leaves it open.
 pub fn set_motion(feature: Feature, motion: Motion?) {
+  answer_motion(feature, feature.with_motion(motion))
+}
+
+pub fn set_separate(feature: Feature, is_separate: Bool) {
+  answer_motion(feature, Feature { ..feature, is_separate })
+}
+
+// The form doesn't ask what Motion does, so this is the one change to a feature that leaves it
+// open.
+fn answer_motion(feature: Feature, answered: Feature) {
   draft = copy @drafts.get(feature)
-  moved = Feature { ..feature, motion }
-  if desk.change(job => job.features.update(moved)) and draft is some(typed) {
-    @drafts[moved] = Feature { ..typed, motion }
+  if desk.change(job => job.features.update(answered)) and draft is some(typed) {
+    @drafts[answered] = Feature {
+      ..typed,
+      motion: answered.motion,
+      is_separate: answered.is_separate,
+    }
   }
 }
 

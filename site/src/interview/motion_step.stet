@@ -7,6 +7,10 @@ import ./feature_rows { Summary }
 pub view MotionStep() {
   if desk.job.features.all.is_empty() {
     <p class="muted">"Nothing can move yet. Add features under Sides or Inside first."</p>
+  } else if desk.job.is_lean {
+    <p class="muted">
+      "The lean set uses broken lines instead, unless the view is crowded or you tick one of its parts."
+    </p>
   }
   <ul class="features">
     for feature in desk.job.features.all {
@@ -21,6 +25,17 @@ pub view MotionStep() {
           <option value="">"Stays put"</option>
           for motion in Motion.all { <option value={motion.name}>{motion.label}</option> }
         </select>
+        if desk.job.is_lean and feature.moves() {
+          <label>
+            <input
+              type="checkbox"
+              aria-label="Separate figure for {feature.name} {feature.numeral}"
+              checked={feature.is_separate}
+              on.change={changes.set_separate(feature, checked)}
+            />
+            "Separate figure"
+          </label>
+        }
       </li>
     }
   </ul>

@@ -33,6 +33,11 @@ pub data Feature {
 
 pub fn Feature.moves(self) -> Bool { @motion is not none }
 
+// A tick lasts for as long as the part goes on moving.
+pub fn Feature.with_motion(self, motion: Motion?) -> Feature {
+  Feature { ..self, motion, is_separate: @is_separate and @moves() and motion is not none }
+}
+
 pub fn Feature.is_hidden(self) -> Bool { @place is :inside(_) }
 
 // By custom the whole object is 10, and its parts take the even numbers after that.

@@ -114,7 +114,8 @@ pub fn loose_job(seed: u32) -> Job {
   })
 
   requested = Side.all.get(rng.below(20))
-  var job = Answers { features, depth: pairs[0], width: pairs[1], height: pairs[2], requested }.job()
+  var job =
+    Answers { features, depth: pairs[0], width: pairs[1], height: pairs[2], requested }.job()
   for feature in copy job.features.all {
     if feature.moves() and rng.below(10) == 0 { job.features.update(ticked(feature)) }
   }

@@ -7,8 +7,8 @@ import ./sides { has_features, is_disputed }
 // Some of the six sides, as the sum of their weights.
 type SideSet = Int where 0 <= it < 64
 
-// Each side outweighs all the later ones together. So of two sets, the heavier has the earliest side
-// that the other lacks.
+// Each side outweighs all the later ones together. So of two sets, the heavier has the earliest
+// side that the other lacks.
 table weight(side: Side) -> Int {
   :front  => 32
   :rear   => 16

@@ -81,13 +81,15 @@ pub fn near_miss(features: [Feature], feature: Feature, likeness: Likeness) -> F
 }
 
 // Gives a feature the partner that it lacks, by correcting a near miss or else by adding a copy.
+// A tick isn't copied.
 pub fn give_partner(edit features: Features, feature: Feature, likeness: Likeness) {
   place = partner_place(feature.place, likeness) else return
   if is_matched(features.all, feature, likeness) { return }
 
   if near_miss(features.all, feature, likeness) is some(other) {
-    features.update(Feature { ..feature, place, numeral: other.numeral })
+    is_separate = other.with_motion(feature.motion).is_separate
+    features.update(Feature { ..feature, place, numeral: other.numeral, is_separate })
   } else {
-    features.add(Feature { ..feature, place })
+    features.add(Feature { ..feature, place, is_separate: false })
   }
 }

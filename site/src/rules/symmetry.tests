@@ -1,5 +1,5 @@
 import ./box { Side, Spot }
-import ./helpers { gaps, inside, outside, small, turning }
+import ./helpers { gaps, inside, outside, small, ticked, turning }
 
 fn strays(features: [Feature], axis: Axis, likeness: Likeness) -> List<Int> {
   unmatched(Features.of(features).all, axis, likeness).map(feature => feature.numeral)
@@ -55,6 +55,22 @@ test "a near miss is corrected in place, and asking twice adds nothing" {
   knob = copy features.all[0]
   for _ in 0..2 { give_partner(edit features, knob, :mirrored) }
   expect features.all == [knob, Feature { ..turning(outside("knob", :left, 2, 0)), numeral: 14 }]
+}
+
+test "a tick neither parts two partners, nor is copied to one" {
+  (right, left) = (turning(outside("knob", :right)), turning(outside("knob", :left)))
+  expect strays([ticked(right), left], :width, :mirrored) == []
+
+  var features = Features.of([ticked(right)] + each(List<Feature>(), [small(left)]))
+  give_partner(edit features, copy features.all[0], :mirrored)
+  expect features.all.map(it => it.is_separate) == [true, false]
+}
+
+test "a near miss keeps its own tick, unless it's made to stay put" {
+  right = each(outside("knob", :right), turning(outside("knob", :right)))
+  var features = Features.of([right, ticked(turning(outside("knob", :left, 0, 0)))])
+  give_partner(edit features, copy features.all[0], :mirrored)
+  expect features.all.map(it => it.is_separate) == [false, right.moves()]
 }
 
 test "giving each stray a partner ends with none" (
