@@ -99,7 +99,7 @@ pub fn remark(job: Job, plan: Plan, figure: Figure) -> Text? {
     :moved(surface) if plan.is_lean and is_crowded(job.features.all, surface) =>
       "Too crowded for broken lines."
     :enlarged(_, _) => {
-      numerals = plan.sharers.filter(it => it.figure == figure.number).map(it => "{it.numeral}")
+      numerals = plan.sharers.filter(it => it.view == figure.view).map(it => "{it.numeral}")
       if numerals.is_empty() { return none }
       "It also stands for {wording.listed(numerals)}."
     }

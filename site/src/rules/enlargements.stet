@@ -134,8 +134,8 @@ fn is_repeat(detail: Detail, among: [Detail]) -> Bool {
   detail.looks.all(look => among.any(other => other.view != detail.view and other.looks.has(look)))
 }
 
-// A tiny part whose own enlarged view was dropped, and the figure that stands for it.
-pub data Sharer { numeral: Int, figure: Int }
+// A tiny part whose own enlarged view was dropped, and the view that stands for it.
+pub data Sharer { numeral: Int, view: View }
 
 // They're in the order of their numerals. A part on a side that's left out had no view to drop.
 pub fn sharers(figures: FigureList, features: [Feature]) -> List<Sharer> {
@@ -146,6 +146,6 @@ pub fn sharers(figures: FigureList, features: [Feature]) -> List<Sharer> {
     if feature.place is :outside(side, _) and not figures.has(:outside(side)) { return none }
     look = look_of(feature)
     at = try details.find_where(detail => detail.looks.has(look))
-    Sharer { numeral: feature.numeral, figure: enlarged[at].number }
+    Sharer { numeral: feature.numeral, view: enlarged[at].view }
   })
 }

@@ -1,7 +1,6 @@
 // Trims the full set of figures to a lean one, in which perspectives stand for sides, and broken
 // lines for moved views.
 import ./box { Side }
-import ./enlargements { Sharer }
 import ./features { Feature }
 import ./figures { FigureList, Surface, View }
 import ./job { Job }
@@ -38,8 +37,10 @@ pub fn plans_for(job: Job) -> Plans {
     full.omissions.first_where(it => it.side == side) else Omission { side, excuse: :faced }
   })
 
-  sharers = renumbered(full.sharers, full.figures, figures)
-  Plans { full, lean: Plan { figures, omissions, sharers, is_lean: true, dropped_moves } }
+  Plans {
+    full,
+    lean: Plan { figures, omissions, sharers: full.sharers, is_lean: true, dropped_moves },
+  }
 }
 
 // Whether the moved view of this side or cut is still a figure of its own.
@@ -59,12 +60,4 @@ pub fn is_crowded(features: [Feature], surface: Surface) -> Bool {
 
 fn has_tick(features: [Feature], surface: Surface) -> Bool {
   features.any(feature => feature.is_separate and feature.moves() and surface.has(feature))
-}
-
-fn renumbered(sharers: [Sharer], full: FigureList, lean: FigureList) -> List<Sharer> {
-  sharers.map(sharer => {
-    figure = lean.all.first_where(it => it.view == full.all[sharer.figure - 1].view)
-      else panic("the lean set keeps every enlarged view")
-    Sharer { ..sharer, figure: figure.number }
-  })
 }

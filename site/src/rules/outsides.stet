@@ -49,9 +49,15 @@ fn has_a_side(view: View, choice: Outsides) -> Bool {
 // `children` has the cutaway, moved and enlarged views that stay, and `corner` is FIG. 1's.
 pub fn choose_outsides(job: Job, full: FigureList, corner: Corner, children: [View]) -> Outsides {
   allowed = Side.all.filter(side => full.has(:outside(side)))
+
+  // Comparing sides is slow, and if the full set has left out either, they aren't in dispute.
+  required = allowed.filter(
+    side => job.requested.has(side) or (allowed.has(side.opposite()) and is_disputed(job, side))
+  )
+
   needs = Needs {
     allowed,
-    required: Side.all.filter(side => job.requested.has(side) or is_disputed(job, side)),
+    required,
     unfaced: Side.all.filter(side => has_features(job, side) and not corner.faces(side)),
     children,
   }
