@@ -2,7 +2,7 @@
 import ./box { Corner, Place, Plane, Side }
 import ./cuts
 import ./features { Feature }
-import ./meanings { is_visible, suits_as_parent }
+import ./meanings { is_home_of, is_visible, suits_as_parent }
 
 // Something that's seen square on.
 pub type Surface = side(Side) | cut(Plane)
@@ -113,6 +113,9 @@ pub fn FigureList.add(edit self, view: View) {
 
 // The figure of a side or a cut or, for a side that has none, the perspective that faces it.
 pub fn FigureList.home_of(self, surface: Surface) -> Figure? {
+  claim if result is some(figure) { @all.has(figure) and is_home_of(self, figure.view, surface) }
+  claim (result is none) == every figure in @all { not is_home_of(self, figure.view, surface) }
+
   if @all.first_where(figure => figure.view == surface.view()) is some(own) { return own }
   :side(side) = surface else return none
   @all.first_where(figure => figure.view is :perspective(corner) and corner.faces(side))

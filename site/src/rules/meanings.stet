@@ -3,7 +3,7 @@
 import unicode
 import ./box { Cell, Corner, Place, Plane, Side }
 import ./features { Feature }
-import ./figures { FigureList, Surface, View }
+import ./figures { Figure, FigureList, Surface, View }
 import ./job { Job }
 import ./symmetry { Likeness }
 
@@ -226,6 +226,79 @@ pub spec fn is_home_of(figures: FigureList, view: View, surface: Surface) -> Boo
   match surface {
     :cut(plane) => view == :cutaway(plane)
     :side(side) if figures.has(:outside(side)) => view == :outside(side)
-    :side(side) => view is :perspective(corner) and meets_at(side, corner)
+    :side(side) => faces(view, side)
   }
+}
+
+// The rest are the words of the lean set. `full` is the full set's figures.
+
+pub spec fn is_too_crowded(features: [Feature], surface: Surface) -> Bool {
+  features.count(part => part.motion is not none and is_part_of(part, surface)) > 3
+    or any part in features {
+      part.motion is not none
+        and is_part_of(part, surface)
+        and features.count(other => other.motion is not none and other.place == part.place) >= 2
+    }
+}
+
+// Whether a moving part here is ticked, or is drawn in the place of a partner that is.
+pub spec fn is_ticked(job: Job, full: FigureList, surface: Surface) -> Bool {
+  any part in job.features.all {
+    part.is_separate and part.motion is not none and any drawn in job.features.all {
+      stands_for(job, full, drawn, part) and is_part_of(drawn, surface)
+    }
+  }
+}
+
+// Whether this is a cutaway, a moved view or an enlarged one that the lean set has to keep.
+pub spec fn has_to_stay(job: Job, full: FigureList, view: View) -> Bool {
+  full.has(view) and match view {
+    :perspective(_) | :outside(_) => false
+    :cutaway(_) | :enlarged(_, _) => true
+    :moved(surface) => is_too_crowded(job.features.all, surface) or is_ticked(job, full, surface)
+  }
+}
+
+// Whether these sides meet rule 2 in README.md, with FIG. 1 and perhaps the perspective that faces
+// the other three sides.
+pub spec fn will_do(job: Job, full: FigureList, sides: [Side], has_second: Bool) -> Bool {
+  (every side in sides { full.has(:outside(side)) })
+    and (every side: Side {
+      is_plain(job, side) or sides.has(side) or has_second or faces(full.all[0].view, side)
+    })
+    and (every side: Side {
+      if job.requested.has(side) or is_false_twin(job, side) { sides.has(side) }
+    })
+    and every view: View {
+      if has_to_stay(job, full, view) { has_its_side(view, sides) }
+    }
+}
+
+pub spec fn has_its_side(view: View, sides: [Side]) -> Bool {
+  match view {
+    :cutaway(plane) => any side in sides { sees_edge_on(side, plane) }
+    :moved(:side(side)) | :enlarged(:side(side), _) => sides.has(side)
+    else => true
+  }
+}
+
+pub spec fn faces(view: View, side: Side) -> Bool {
+  view is :perspective(corner) and meets_at(side, corner)
+}
+
+pub spec fn sides_of(figures: FigureList) -> List<Side> {
+  opaque
+
+  claim every side: Side { result.has(side) == figures.has(:outside(side)) }
+  claim result.size == Side.all.count(side => figures.has(:outside(side)))
+
+  Side.all.filter(side => figures.has(:outside(side)))
+}
+
+pub spec fn has_second_perspective(figures: FigureList) -> Bool {
+  figures.all.size >= 2 and figures.all[1].view is :perspective(_)
+}
+
+pub spec fn outside_count(figures: [Figure]) -> Int {
+  figures.count(figure => figure.view is :perspective(_) | :outside(_))
 }

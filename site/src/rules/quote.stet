@@ -37,7 +37,7 @@ fn kind_of(view: View) -> Kind {
 }
 
 // This uses neither `kind_of` nor `Rates.per`, so that a slip there can't change it too.
-spec fn cents_for(view: View, rates: Rates) -> Int {
+pub spec fn cents_for(view: View, rates: Rates) -> Int {
   match view {
     :perspective(_) | :outside(_) => rates.outside.units
     :cutaway(_) => rates.cutaway.units

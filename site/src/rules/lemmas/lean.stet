@@ -1,0 +1,172 @@
+// Why the lean set shows as much as the full one, for no more.
+part of lean
+
+spec fn has_stand_ins(job: Job, full: FigureList) -> Bool {
+  every feature in job.features.all {
+    any stand_in in job.features.all { stands_for(job, full, stand_in, feature) }
+  }
+}
+
+// The full set's own sides would do, so there's always a choice.
+proof fn parents_are_drawn(job: Job, full: FigureList) {
+  claim every view: View {
+    if full.has(view) { has_its_side(view, sides_of(full)) }
+  }
+}
+
+proof fn same_sides_will_do(job: Job, full: FigureList, a: [Side], b: [Side], has_second: Bool) {
+  require full.all.size >= 1 and will_do(job, full, a, has_second)
+  require every side: Side { a.has(side) == b.has(side) }
+
+  claim will_do(job, full, b, has_second)
+
+  prove every view: View { has_its_side(view, a) == has_its_side(view, b) }
+}
+
+proof fn shows_every_feature(job: Job, full: FigureList, lean: FigureList) {
+  require full.all.size >= 1 and full.all[0].view is :perspective(_)
+  require has_lean_perspectives(lean, full.all[0].view)
+  require will_do(job, full, sides_of(lean), has_second_perspective(lean))
+  require every plane: Plane {
+    if full.has(:cutaway(plane)) { lean.has(:cutaway(plane)) }
+  }
+
+  require every feature in job.features.all {
+    any figure in full.all { is_visible(feature, figure.view) }
+  }
+
+  claim every side: Side {
+    is_plain(job, side) or any figure in lean.all { is_home_of(lean, figure.view, :side(side)) }
+  }
+
+  claim every feature in job.features.all {
+    any figure in lean.all { is_visible(feature, figure.view) }
+  }
+
+  prove every side: Side {
+    is_plain(job, side)
+      or lean.has(:outside(side))
+      or faces(lean.all[0].view, side)
+      or (has_second_perspective(lean) and faces(lean.all[1].view, side))
+  }
+
+  prove every side: Side {
+    is_plain(job, side) or any figure in lean.all { is_home_of(lean, figure.view, :side(side)) }
+  }
+
+  prove every feature in job.features.all {
+    if feature.place is :inside(_) {
+      any plane: Plane {
+        full.has(:cutaway(plane)) and is_part_of(feature, :cut(plane))
+      }
+    }
+  }
+}
+
+// The full set only draws a plain side for a reason that keeps it in the lean one too.
+proof fn drops_no_plain_side(job: Job, full: FigureList, sides: [Side], has_second: Bool) {
+  require full.all.size >= 1 and will_do(job, full, sides, has_second)
+
+  claim every side: Side {
+    if job.requested.has(side) or is_false_twin(job, side) or must_carry_a_line(full, side) {
+      sides.has(side)
+    }
+  }
+
+  prove every plane: Plane {
+    if full.has(:cutaway(plane)) { has_to_stay(job, full, :cutaway(plane)) }
+  }
+}
+
+spec fn is_shown_moving(job: Job, lean: Plan, feature: Feature) -> Bool {
+  is_drawn_moved(lean.figures, feature) or any figure in lean.figures.all {
+    is_visible(feature, figure.view)
+      and lean.in_broken_lines(job.features.all, figure.view).has(feature)
+  }
+}
+
+proof fn shows_the_movement(job: Job, full: FigureList, lean: Plan, feature: Feature) {
+  require job.features.all.has(feature) and feature.motion is not none
+  require is_drawn_moved(full, feature)
+  require every surface: Surface {
+    if full.has(:moved(surface)) {
+      lean.figures.has(:moved(surface)) or lean.dropped_moves.has(surface)
+    }
+  }
+
+  require every plane: Plane {
+    if full.has(:cutaway(plane)) { lean.figures.has(:cutaway(plane)) }
+  }
+
+  require every side: Side {
+    is_plain(job, side)
+      or any figure in lean.figures.all { is_home_of(lean.figures, figure.view, :side(side)) }
+  }
+
+  claim is_shown_moving(job, lean, feature)
+
+  prove every surface: Surface {
+    if full.has(:moved(surface)) and is_part_of(feature, surface) {
+      is_shown_moving(job, lean, feature)
+    }
+  } by {
+    prove full.has(surface.view())
+    prove any figure in lean.figures.all { is_home_of(lean.figures, figure.view, surface) }
+    if lean.figures.home_of(surface) is some(home) {
+      prove is_visible(feature, home.view)
+      prove if lean.dropped_moves.has(surface) {
+        lean.in_broken_lines(job.features.all, home.view).has(feature)
+      }
+    }
+  }
+}
+
+proof fn counts_its_sides(full: FigureList) {
+  require full.all.size >= 1 and full.all[0].view is :perspective(_)
+
+  claim outside_count(full.all) >= 1 + sides_of(full).size
+
+  counts_each_side(full.all)
+}
+
+proof fn counts_each_side(figures: [Figure]) {
+  claim outside_count(figures)
+    >= Int(figures.any(it => it.view is :perspective(_)))
+      + Side.all.count(side => figures.any(it => it.view == :outside(side)))
+
+  if figures.size > 0 { counts_each_side(figures[..figures.size - 1]) }
+}
+
+spec fn has_no_more_children(lean: [Figure], full: [Figure]) -> Bool {
+  lean.count(it => it.view is :cutaway(_)) <= full.count(it => it.view is :cutaway(_))
+    and lean.count(it => it.view is :moved(_)) <= full.count(it => it.view is :moved(_))
+    and lean.count(it => it.view is :enlarged(_, _)) <= full.count(it => it.view is :enlarged(_, _))
+}
+
+spec fn is_no_dearer(lean: [Figure], full: [Figure], rates: Rates) -> Bool {
+  lean.sum(figure => cents_for(figure.view, rates))
+    <= full.sum(figure => cents_for(figure.view, rates))
+}
+
+proof fn fewer_cost_less(lean: [Figure], full: [Figure], rates: Rates) {
+  require outside_count(lean) <= outside_count(full) and has_no_more_children(lean, full)
+
+  claim lean.size <= full.size and is_no_dearer(lean, full, rates)
+
+  adds_up_by_kind(lean, rates)
+  adds_up_by_kind(full, rates)
+}
+
+proof fn adds_up_by_kind(figures: [Figure], rates: Rates) {
+  spec cutaways = figures.count(it => it.view is :cutaway(_))
+  spec moved = figures.count(it => it.view is :moved(_))
+  spec enlarged = figures.count(it => it.view is :enlarged(_, _))
+  claim figures.size == outside_count(figures) + cutaways + moved + enlarged
+  claim figures.sum(figure => cents_for(figure.view, rates))
+    == rates.outside.units * outside_count(figures)
+      + rates.cutaway.units * cutaways
+      + rates.moved.units * moved
+      + rates.enlarged.units * enlarged
+
+  if figures.size > 0 { adds_up_by_kind(figures[..figures.size - 1], rates) }
+}
