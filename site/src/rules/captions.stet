@@ -50,6 +50,12 @@ fn moves(parts: [Feature]) -> Text {
 }
 
 fn description(job: Job, plan: Plan, figure: Figure) -> Text {
+  claim if figure.parent is some(from) and figure.view is :cutaway(_) {
+    result.starts_with(
+      "a sectional view taken along line {figure.number}–{figure.number} of FIG. {from},"
+    )
+  }
+
   object = if job.title.is_blank() { "the invention" } else { the(job.title) }
   shown = job.features.all.filter(feature => figure.view.shows(feature))
   number = figure.number

@@ -5,9 +5,9 @@ import ./features { Feature }
 import ./figures { Figure, FigureList, Surface, View }
 import ./job { Job }
 import ./meanings {
-  faces, has_its_side, has_second_perspective, has_to_stay, is_drawn_moved, is_false_twin,
-  is_home_of, is_part_of, is_plain, is_ticked, is_too_crowded, is_visible, opposite_of,
-  outside_count, sides_of, stands_for, will_do, must_carry_a_line,
+  faces, has_its_side, has_lean_perspectives, has_second_perspective, has_to_stay, is_drawn_moved,
+  is_false_twin, is_home_of, is_part_of, is_plain, is_ticked, is_too_crowded, is_visible,
+  must_carry_a_line, outside_count, sides_of, stands_for, will_do,
 }
 import ./outsides { Outsides, choose_outsides }
 import ./plan { Omission, Plan, plan_for }
@@ -36,7 +36,7 @@ pub fn plans_for(job: Job) -> Plans {
   }
 
   // It has just the full set's cuts and enlarged views, and the moved views that are crowded or
-  // ticked. The other moved views, and no more, are in broken lines.
+  // ticked. The other moved views, and no more, are listed as dropped.
   claim every view: View {
     if view is not :perspective(_) | :outside(_) {
       result.lean.figures.has(view) == has_to_stay(job, result.full.figures, view)
@@ -97,28 +97,14 @@ pub fn plans_for(job: Job) -> Plans {
   proof parents_are_drawn(job, full.figures)
   outsides = choose_outsides(job, full.figures, corner, children)
   var figures = outside_figures(corner, outsides)
-  prove every side: Side { sides_of(figures).has(side) == outsides.kept().has(side) }
-  proof same_sides_will_do(
-    job,
-    full.figures,
-    outsides.kept(),
-    sides_of(figures),
-    outsides.has_second,
-  )
+  proof has_those_sides(figures, outsides)
   add_children(edit figures, full.figures, children)
   omissions = omissions_of(full.omissions, outsides)
   dropped_moves = moves_dropped(full.figures, children)
 
   prove every side: Side { figures.has(:outside(side)) == outsides.keeps(side) }
-  prove every side: Side { sides_of(figures).has(side) == outsides.kept().has(side) }
+  proof has_those_sides(figures, outsides)
   prove has_second_perspective(figures) == outsides.has_second
-  proof same_sides_will_do(
-    job,
-    full.figures,
-    outsides.kept(),
-    sides_of(figures),
-    outsides.has_second,
-  )
   prove has_lean_perspectives(figures, full.figures.all[0].view)
   proof shows_every_feature(job, full.figures, figures)
   proof drops_no_plain_side(job, full.figures, sides_of(figures), outsides.has_second)
@@ -139,14 +125,6 @@ pub fn plans_for(job: Job) -> Plans {
   }
 
   Plans { full, lean }
-}
-
-spec fn has_lean_perspectives(figures: FigureList, first: View) -> Bool {
-  figures.all.size >= 1 and figures.all[0].view == first and every i, figure in figures.all {
-    if i > 0 and figure.view is :perspective(_) {
-      i == 1 and every side: Side { faces(figure.view, side) != faces(first, side) }
-    }
-  }
 }
 
 // The cutaway, moved and enlarged views of the lean set.
@@ -210,7 +188,6 @@ fn outside_figures(corner: Corner, outsides: Outsides) -> FigureList {
   for at, side in sides {
     invariant figures.all.size <= 1 + Int(outsides.has_second) + at
     invariant has_lean_perspectives(figures, :perspective(corner))
-    invariant has_second_perspective(figures) == outsides.has_second
 
     figures.add(:outside(side))
   }
@@ -254,7 +231,6 @@ fn add_children(edit figures: FigureList, full: FigureList, children: [View]) {
           or (children.has(view) and full.all[..at].any(it => it.view == view)))
     }
 
-    invariant outside_count(figures.all) <= old figures.all.size
     invariant has_no_more_children(figures.all, full.all[..at])
 
     if children.has(figure.view) { figures.add(figure.view) }

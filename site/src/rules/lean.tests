@@ -87,10 +87,10 @@ fn with_ticks(job: Job, is_separate: Bool) -> Job {
   changed
 }
 
-test "the full set reads the same, whatever is ticked" (answers: Answers) {
+test "the full set reads the same, whatever is ticked or chosen" (answers: Answers) {
   job = answers.named_job()
   full = plans_for(job).full
-  for other in [with_ticks(job, false), with_ticks(job, true)] {
+  for other in [with_ticks(job, false), with_ticks(job, true), Job { ..job, is_lean: true }] {
     expect plans_for(other).full == full
     expect captions.as_text(other, full) == captions.as_text(job, full)
     expect remarks_of(other, full) == remarks_of(job, full)

@@ -295,6 +295,15 @@ pub spec fn sides_of(figures: FigureList) -> List<Side> {
   Side.all.filter(side => figures.has(:outside(side)))
 }
 
+// FIG. 1 is `first`, and any other perspective is FIG. 2, which faces the other three sides.
+pub spec fn has_lean_perspectives(figures: FigureList, first: View) -> Bool {
+  figures.all.size >= 1 and figures.all[0].view == first and every i, figure in figures.all {
+    if i > 0 and figure.view is :perspective(_) {
+      i == 1 and every side: Side { faces(figure.view, side) != faces(first, side) }
+    }
+  }
+}
+
 pub spec fn has_second_perspective(figures: FigureList) -> Bool {
   figures.all.size >= 2 and figures.all[1].view is :perspective(_)
 }

@@ -5,6 +5,8 @@ import ./job { Job }
 import ./meanings { faces, has_its_side, has_to_stay, is_false_twin, is_plain, sides_of, will_do }
 import ./sides { has_features, is_disputed }
 
+part lemmas/outsides
+
 // Some of the six sides, as the sum of their weights.
 type SideSet = Int where 0 <= it < 64
 
@@ -137,32 +139,6 @@ fn is_insisted_on(job: Job, full: FigureList, side: Side) -> Bool {
     or (full.has(:outside(side)) and full.has(:outside(side.opposite())) and is_disputed(job, side))
 }
 
-spec fn are_the_needs(job: Job, full: FigureList, needs: Needs) -> Bool {
-  (every side: Side { needs.allowed.has(side) == full.has(:outside(side)) })
-    and (every side: Side {
-      needs.required.has(side) == (job.requested.has(side) or is_false_twin(job, side))
-    })
-    and (every side: Side {
-      needs.unfaced.has(side) == (not is_plain(job, side) and not faces(full.all[0].view, side))
-    })
-    and every view: View { needs.children.has(view) == has_to_stay(job, full, view) }
-}
-
-proof fn meets_the_needs(
-  job: Job,
-  full: FigureList,
-  needs: Needs,
-  choice: Outsides,
-  sides: [Side],
-) {
-  require full.all.size >= 1 and are_the_needs(job, full, needs)
-  require every side: Side { sides.has(side) == choice.keeps(side) }
-
-  claim needs.are_met_by(choice) == will_do(job, full, sides, choice.has_second)
-
-  prove every view: View { has_a_side(view, choice) == has_its_side(view, sides) }
-}
-
 fn keeping(sides: [Side], has_second: Bool) -> Outsides {
   claim every side: Side { result.keeps(side) == sides.has(side) }
   claim result.has_second == has_second and result.count() <= sides.size + Int(has_second)
@@ -183,7 +159,6 @@ fn best_choice(needs: Needs, start: Outsides) -> Outsides {
 
   var best = start
   for code in 0..128 {
-    invariant needs.are_met_by(best)
     invariant every other: Outsides {
       if other.sides + 64 * Int(other.has_second) < code and needs.are_met_by(other) {
         best.count() <= other.count()

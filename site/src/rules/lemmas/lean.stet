@@ -14,13 +14,10 @@ proof fn parents_are_drawn(job: Job, full: FigureList) {
   }
 }
 
-proof fn same_sides_will_do(job: Job, full: FigureList, a: [Side], b: [Side], has_second: Bool) {
-  require full.all.size >= 1 and will_do(job, full, a, has_second)
-  require every side: Side { a.has(side) == b.has(side) }
+proof fn has_those_sides(figures: FigureList, outsides: Outsides) {
+  require every side: Side { figures.has(:outside(side)) == outsides.keeps(side) }
 
-  claim will_do(job, full, b, has_second)
-
-  prove every view: View { has_its_side(view, a) == has_its_side(view, b) }
+  claim sides_of(figures) == outsides.kept()
 }
 
 proof fn shows_every_feature(job: Job, full: FigureList, lean: FigureList) {
@@ -42,25 +39,6 @@ proof fn shows_every_feature(job: Job, full: FigureList, lean: FigureList) {
   claim every feature in job.features.all {
     any figure in lean.all { is_visible(feature, figure.view) }
   }
-
-  prove every side: Side {
-    is_plain(job, side)
-      or lean.has(:outside(side))
-      or faces(lean.all[0].view, side)
-      or (has_second_perspective(lean) and faces(lean.all[1].view, side))
-  }
-
-  prove every side: Side {
-    is_plain(job, side) or any figure in lean.all { is_home_of(lean, figure.view, :side(side)) }
-  }
-
-  prove every feature in job.features.all {
-    if feature.place is :inside(_) {
-      any plane: Plane {
-        full.has(:cutaway(plane)) and is_part_of(feature, :cut(plane))
-      }
-    }
-  }
 }
 
 // The full set only draws a plain side for a reason that keeps it in the lean one too.
@@ -71,10 +49,6 @@ proof fn drops_no_plain_side(job: Job, full: FigureList, sides: [Side], has_seco
     if job.requested.has(side) or is_false_twin(job, side) or must_carry_a_line(full, side) {
       sides.has(side)
     }
-  }
-
-  prove every plane: Plane {
-    if full.has(:cutaway(plane)) { has_to_stay(job, full, :cutaway(plane)) }
   }
 }
 
@@ -110,10 +84,7 @@ proof fn shows_the_movement(job: Job, full: FigureList, lean: Plan, feature: Fea
       is_shown_moving(job, lean, feature)
     }
   } by {
-    prove full.has(surface.view())
-    prove any figure in lean.figures.all { is_home_of(lean.figures, figure.view, surface) }
     if lean.figures.home_of(surface) is some(home) {
-      prove is_visible(feature, home.view)
       prove if lean.dropped_moves.has(surface) {
         lean.in_broken_lines(job.features.all, home.view).has(feature)
       }
