@@ -6,8 +6,8 @@ Answer five questions: what the object is, which sides carry features, which sid
 hidden inside and what moves. As you answer, the page lays out a sketch of each outside, cutaway,
 moved and enlarged view around a box that you can turn. Below that are a numbered figure list with
 draft captions, the reason for each side that's left out, the figures that show each feature, and an
-estimate at your own rates. You can overrule an omission with "Draw anyway", and copy or print the
-list.
+estimate at your own rates. You can overrule an omission with "Draw anyway", choose a lean set of
+figures in place of the full one, and copy or print the list.
 
 There's no server. The browser keeps one job, and others can be saved as files.
 
@@ -50,10 +50,14 @@ Where the ticket for the lean set was silent:
 - A crowded view has its remark even if it's also ticked, and only in the lean set.
 - Enlarged views keep their remarks, even about a part whose side was dropped. The second
   perspective has no remark.
+- A side that's left out as a mirror image or as identical had no moved view, so its parts get no
+  broken lines in FIG. 1. Their partners do.
 - A tick lasts through a change from one motion to another, and leaves an unsaved change open. A
   button in Matches doesn't copy it to the partner.
 
 ## Where the brief was silent
+
+What's said here about which figures are drawn is about the full set.
 
 - **A partner doesn't count as showing a feature.** When a side is left out as a mirror image, the
   perspective view turns to face it. So FIG. 1 may be taken from the left, the rear or below.
@@ -89,8 +93,8 @@ Where the ticket for the lean set was silent:
 - **If the stored job or rates can't be read,** the page says so, and shows the samples.
 - **An unsaved change to a feature** survives a visit to another step or side, though not a reload.
   It ends on Save or Cancel, when its feature is removed, when another job is opened, or when Undo,
-  Redo, a button in Matches or another tab changes that feature. Saving keeps a motion that was
-  chosen meanwhile.
+  Redo, a button in Matches or another tab changes that feature. Saving keeps a motion or a tick
+  that was chosen meanwhile.
 - **Nothing is added or saved unasked.** A form that holds an unsaved change, or a new name that
   isn't blank, has a notice above the figure list with a button that returns to it. Notices aren't
   copied or printed. The six sides share one form for a new feature, which follows the chosen side.
@@ -101,7 +105,7 @@ Where the ticket for the lean set was silent:
 
 ## What's proved
 
-These hold of the plan for every job. Planning always ends, and never panics.
+Planning both sets always ends, and never panics. These hold of the full set for every job.
 
 - Every feature is visible in at least one figure. "Visible" means that the figure faces the
   feature's side, or cuts through its place inside.
@@ -124,11 +128,27 @@ These hold of the plan for every job. Planning always ends, and never panics.
 - Every cutaway refers to an earlier outside view that sees the cut edge on. Every enlarged or moved
   view refers to the earlier figure of its side or cut.
 
+These hold of the lean set for every job.
+
+- Every feature is visible in at least one figure, and the cuts and enlarged views are the full
+  set's.
+- Each part that the full set draws moved is in a moved view, or among the parts in broken lines on
+  a figure where it's visible. That those reach the caption and the sketch is only tested.
+- It has just those of the full set's moved views that are crowded or ticked.
+- Its outside figures meet rule 2, and no choice with fewer does. How a tie is settled is only
+  tested.
+- FIG. 1 is the full set's, and any other perspective is FIG. 2, from the opposite corner.
+- Each side is either drawn or listed as left out, and never both. One that the full set leaves out
+  has the same excuse, and any other is faced by a perspective.
+- It never has more figures than the full set, and never costs more, at any rates.
+- What's said above about figure numbers and parents holds here too.
+
 These are proved too.
 
 - The estimate's total charges each figure once, at the rate for its kind.
 - A caption begins with its figure's number, and that of a cutaway, moved or enlarged view cites its
-  parent's. The reason for leaving out a matching side cites the figure of its opposite.
+  parent's. The reason for leaving out a matching side cites the figure of its opposite or, if that
+  has none, a perspective that faces it. A dropped side's reason cites a perspective that faces it.
 - No two areas have the same letters, and an enlarged view's caption gives its own. That the
   parent's sketch has the same ones is only tested.
 - No two features share a reference numeral. Adding, changing or removing one leaves the others as
@@ -144,7 +164,8 @@ These are proved too.
   ignoring case and spacing in names, and the one-line `FigureList.has`. It also relies on
   `Side.spot_of` for which way round each side is seen, which is tested against the camera.
 - A feature counts as visible even if others crowd its spot.
-- The total number of figures isn't always the least possible.
+- The total number of figures isn't always the least possible. The lean set takes the full set's
+  corner, cuts and enlarged views as they are, even if others would let it drop another side.
 - Apart from planning and adding a feature, a claim only covers the calls that return. That the
   captions and the estimate don't panic is tested.
 
@@ -161,6 +182,10 @@ On generated jobs:
   the remarks on sides. That no other kind of space or line break in a name changes the list.
 - That no other set of as few cuts would take fewer figures.
 - That no moved view only repeats what others show.
+- The lean set against a model: its ties, the order of its figures, which side carries each section
+  line, just which parts are in broken lines on each figure, and its remarks.
+- That neither ticks nor the choice change the full set.
+- That a sketch has broken lines for the parts that its caption names.
 - Which of the like parts' enlarged views are kept, and which parts each says that it stands for.
 - That each sketch labels just the features that the proofs call visible, and marks section lines
   and enlarged areas on their parents.
@@ -175,8 +200,8 @@ On fixed jobs:
 - Which of several equally good sets of cuts is chosen, and where things go in a sketch.
 - That what's typed lasts, and has its notice, through shuffled runs of visits, saves, undos and
   changes in another tab.
-- The rest of what the page shows and does, including undo, files, two tabs, damaged storage and a
-  phone's width.
+- The rest of what the page shows and does, including undo, files, ticks, two tabs, damaged storage,
+  a phone's width and the heights of the cards.
 - That Print asks for the dialog, and that the print styles keep every result, hide the interview
   and the buttons, and fit the width of A4. The dialog itself isn't tested.
 - That each heading of the results is on the same sheet as what it heads, wherever it falls.
@@ -186,10 +211,10 @@ On fixed jobs:
 
 | In site/src | |
 |-|-|
-| rules/ | The job, its files, the plan, the captions and the price, with all the claims. Start at plan.stet. |
+| rules/ | The job, its files, the plan, the captions and the price, with all the claims. Start at plan.stet, and then lean.stet. |
 | drawing/ | Turns a view into lines and labels. Like the rules, it has no vars or views. |
 | interview/, board/, results/ | The three parts of the page. |
-| desk.stet, switching.stet | The open job, its history, and changing to another. |
+| desk.stet, switching.stet, set_choice.stet | The open job, its history, changing to another, and choosing its set. |
 
 The page uses Stet's look, icons, tabs, dialog, toasts, tooltips, shortcuts, file button, data table
 and undo. It leaves out four parts that might seem to fit:
