@@ -20,9 +20,10 @@
   --marker: #ffc46b;
   --pen: 0.6;
   grid-area: 2 / 2 / span 2 / span 2;
-  display: grid;
-  place-content: center stretch;
-  justify-items: center;
+  display: flex;
+  flex-direction: column;
+  align-items: center;
+  justify-content: center;
   text-align: center;
 }
 
@@ -64,7 +65,7 @@
 
 .left-out svg { opacity: 0.6; }
 
-/* If the box needs more room than two rows give it, every row grows alike. */
+/* If a very long caption needs more room than two rows give it, every row grows alike. */
 @media screen and (width > 640px) {
   .board { grid-auto-rows: 1fr; }
 }

@@ -88,18 +88,18 @@ test "so do 16 in one spot and its area's letter, with each proportion at either
   for (figure, count) in [(1, 16), (2, 17), (3, 16)] { expect_labels_apart(tab, figure, count) }
 }
 
-test "the cards beside the box are as high as the others, and not much higher than they need be" {
+test "the cards beside the box are as high as the others, and don't grow when one is picked" {
   set_time_limit(120s)
   tab = open_tab("/")
   (width, height) = each((1080, 1850), (1280, 800), (700, 1850), (1920, 1080))
   tab.resize(width, height)
+  needed = ["svg", ".legend"].sum(it => tab.bounding_box(css(".tile:nth-of-type(1) {it}")).height)
+  before = tab.bounding_boxes(css(".tile"))
 
   // Its caption takes several lines below the box.
-  if each(false, true) { tab.click("FIG. 5 Cutaway") }
-  cards = tab.bounding_boxes(css(".tile"))
-  needed = ["svg", ".legend"].sum(it => tab.bounding_box(css(".tile:nth-of-type(1) {it}")).height)
-  for card in cards {
-    expect (card.height - cards[0].height).abs() < 1.0
-    expect card.height < 1.35 * needed
+  tab.click("FIG. 5 Cutaway")
+  for card in before + tab.bounding_boxes(css(".tile")) {
+    expect (card.height - before[0].height).abs() < 1.0
+    expect card.height < 1.15 * needed
   }
 }

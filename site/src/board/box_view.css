@@ -9,6 +9,11 @@ svg {
   user-select: none;
 }
 
+/* Between the cards, the box takes the height that they leave it. */
+@media (width > 640px) {
+  svg { flex: 1 1 0; min-height: 8rem; }
+}
+
 svg.held { cursor: grabbing; }
 
 .explanation {
