@@ -6,8 +6,8 @@ Answer five questions: what the object is, which sides carry features, which sid
 hidden inside and what moves. As you answer, the page lays out a sketch of each outside, cutaway,
 moved and enlarged view around a box that you can turn. Below that are a numbered figure list with
 draft captions, the reason for each side that's left out, the figures that show each feature, and an
-estimate at your own rates. You can overrule an omission with "Draw anyway", choose a lean set of
-figures in place of the full one, and copy or print the list.
+estimate at your own rates. You can overrule an omission with "Draw anyway", choose the corner for
+FIG. 1, choose a lean set of figures in place of the full one, and copy or print the list.
 
 There's no server. The browser keeps one job, and others can be saved as files.
 
@@ -19,6 +19,29 @@ There's no server. The browser keeps one job, and others can be saved as files.
 It's written in Stet, whose pages are experimental. It has only been tried in Chromium. The sketches
 are schematic, and the captions are drafts that haven't been checked against any patent office's
 rules.
+
+## The corner for FIG. 1
+
+In the Object step, "FIG. 1 is taken from" offers Automatic and the eight corners. Automatic is the
+front, top and right side, turned to face any side that's left out as a mirror image or as
+identical, and only it has the remark "Taken from this corner…". A chosen corner is FIG. 1's in both
+sets, and the rest of the plan is worked out afresh. The choice is saved with the job, undone like
+any answer, and stays when other answers change. New jobs, the examples and old files start as
+Automatic, and a file whose corner can't be read is refused.
+
+Where the ticket for the corner was silent:
+
+- **A matching side that the chosen corner doesn't face is drawn,** if it has features, since every
+  feature has to be visible and a partner doesn't count. So the sharpener from the front, top and
+  right side gains a left side view, with a remark that says why. As with "Draw anyway", its
+  opposite stays, and its moving parts get their own moved view. The lean set may drop either side,
+  by its usual rules.
+- If FIG. 1's card is picked when the corner changes, the box stays where it is until the card is
+  picked again, as it does when Automatic turns.
+
+An open question for the owner: should the full set then leave out the opposite side, which FIG. 1
+does face? That would save the extra figures, but a front corner would cost the padlock its front
+view.
 
 ## The full set and the lean set
 
@@ -59,8 +82,8 @@ Where the ticket for the lean set was silent:
 
 What's said here about which figures are drawn is about the full set.
 
-- **A partner doesn't count as showing a feature.** When a side is left out as a mirror image, the
-  perspective view turns to face it. So FIG. 1 may be taken from the left, the rear or below.
+- **A partner doesn't count as showing a feature.** A side is only left out as a mirror image if
+  FIG. 1 faces it. So with Automatic, FIG. 1 may be taken from the left, the rear or below.
 - **Only opposite sides can match.** Neighboring sides are both drawn, even on a round object.
 - **Positions are in thirds.** A side has nine spots and the inside has 27, each of which can hold
   several features. A cutaway shows only the hidden parts in the third that it passes through.
