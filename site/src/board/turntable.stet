@@ -1,12 +1,11 @@
 // Which view has been picked, and which way the box is turned.
 import ../desk
 import ../drawing/space { Camera }
-import ../rules/box { Corner }
 import ../rules/figures { View }
 
 const turn_milliseconds = 450.0
 
-pub var camera = Camera.at(Corner {})
+pub var camera = Camera.at(:front_top_right)
 var wanted: View? = none
 
 // An answer can take away the figure that was picked, but a side can be looked at even if it's left
@@ -29,7 +28,7 @@ pub fn toggle(subject: View) {
 
 pub fn let_go() {
   @wanted = none
-  turn_to(Camera.at(Corner {}))
+  turn_to(Camera.at(:front_top_right))
 }
 
 // `x` and `y` are how far the pointer has moved, in pixels.

@@ -98,7 +98,22 @@ pub fn Plane.passes_through(self, cell: Cell) -> Bool { cell.level(@axis) == @le
 pub fn Plane.crosses(self, side: Side) -> Bool { side.axis != @axis }
 
 // A corner of the box, named by the three sides that meet there.
-pub data Corner { is_rear: Bool = false, is_left: Bool = false, is_bottom: Bool = false }
+pub table Corner     | is_rear: Bool | is_bottom: Bool | is_left: Bool {
+  front_top_right    | false         | false           | false
+  front_top_left     | false         | false           | true
+  front_bottom_right | false         | true            | false
+  front_bottom_left  | false         | true            | true
+  rear_top_right     | true          | false           | false
+  rear_top_left      | true          | false           | true
+  rear_bottom_right  | true          | true            | false
+  rear_bottom_left   | true          | true            | true
+}
+
+pub fn corner_where(is_rear: Bool, is_bottom: Bool, is_left: Bool) -> Corner {
+  claim (result.is_rear, result.is_bottom, result.is_left) == (is_rear, is_bottom, is_left)
+
+  Corner.all[4 * Int(is_rear) + 2 * Int(is_bottom) + Int(is_left)]
+}
 
 pub fn Corner.side(self, axis: Axis) -> Side {
   claim result.axis == axis
@@ -112,8 +127,6 @@ pub fn Corner.side(self, axis: Axis) -> Side {
   if is_far { axis.far() } else { axis.near() }
 }
 
-pub fn Corner.opposite(self) -> Corner {
-  Corner { is_rear: not @is_rear, is_left: not @is_left, is_bottom: not @is_bottom }
-}
+pub fn Corner.opposite(self) -> Corner { corner_where(not @is_rear, not @is_bottom, not @is_left) }
 
 pub fn Corner.faces(self, side: Side) -> Bool { @side(side.axis) == side }

@@ -15,4 +15,12 @@ test "a level cut is a line on the four walls, and passes through the cells at i
   expect not plane.passes_through(Cell { across: 2, down: 1, back: 2 })
 }
 
-expect Side.all.filter(side => Corner { is_left: true }.faces(side)) == [:front, :left, :top]
+expect Side.all.filter(side => Corner.front_top_left.faces(side)) == [:front, :left, :top]
+
+test "a corner faces the three sides in its name, and its opposite faces the others" {
+  corner = each(Corner.all)
+  for side in Side.all {
+    expect corner.faces(side) == corner.name.contains(side.name)
+    expect corner.opposite().faces(side) != corner.faces(side)
+  }
+}

@@ -8,7 +8,7 @@ import ./lean { is_crowded }
 import ./meanings { is_home_of, opposite_of }
 import ./plan { Omission, Plan }
 import ./sides { excuse_for, is_disputed }
-import ./wording { capitalized, listed_once, names, the }
+import ./wording { capitalized, corner_name, listed_once, names, the }
 
 pub fn title(view: View) -> Text {
   match view {
@@ -61,10 +61,7 @@ fn description(job: Job, plan: Plan, figure: Figure) -> Text {
   number = figure.number
 
   match figure.view {
-    :perspective(corner) => {
-      faced = [corner.side(:depth), corner.side(:height), corner.side(:width)]
-      "a {wording.listed(faced.map(side => "{side.label}"))} perspective view of {object}"
-    }
+    :perspective(corner) => "a {corner_name(corner)} perspective view of {object}"
     :outside(side) => {
       kind = if side.axis == :height { "plan" } else { "elevation" }
       "a {side.label} {kind} view of {object}{twin_clause(plan, side.opposite())}"

@@ -4,7 +4,7 @@ const middle = Plane { axis: :depth, level: 1 }
 
 fn sample() -> FigureList {
   var figures = FigureList()
-  figures.add(:perspective(Corner {}))
+  figures.add(:perspective(:front_top_right))
   figures.add(:outside(:front))
   figures.add(:outside(:left))
   figures.add(:outside(:front))

@@ -68,11 +68,9 @@ fn selections(views: [View]) -> List<List<View>> {
 fn expected_views(job: Job, full: Plan) -> List<View> {
   all = full.figures.all.map(figure => figure.view)
   :perspective(corner) = all[0] else panic("FIG. 1 is a perspective")
-  second = View.perspective(Corner {
-    is_rear: not corner.is_rear,
-    is_left: not corner.is_left,
-    is_bottom: not corner.is_bottom,
-  })
+  opposite =
+    Corner.all.first_where(it => Side.all.all(side => it.faces(side) != corner.faces(side)))
+  second = View.perspective(opposite else panic("every corner has an opposite"))
 
   sides = selections(all.filter(view => view is :outside(_)))
   choices = sides.map(kept => [all[0]] + kept) + sides.map(kept => [all[0], second] + kept)

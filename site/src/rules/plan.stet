@@ -1,6 +1,6 @@
 // Turns a job into the figures to draw. The rules of the brief are the claims on `plan_for`,
 // together with those about numbers and parents that every FigureList keeps.
-import ./box { Corner, Plane, Side }
+import ./box { Corner, Plane, Side, corner_where }
 import ./cuts { choose_cuts, marking_sides }
 import ./enlargements { Sharer, sharers, without_repeats }
 import ./features { Feature }
@@ -125,11 +125,11 @@ pub fn plan_for(job: Job) -> Plan {
 // The perspective faces each twin that's left out, so that its features are on paper too. Twins are
 // opposites, so there's at most one on each axis, and one corner sees them all.
 fn corner_for(job: Job, drawn: [Side]) -> Corner {
-  Corner {
-    is_rear: is_unseen(job, drawn, :rear),
-    is_left: is_unseen(job, drawn, :left),
-    is_bottom: is_unseen(job, drawn, :bottom),
-  }
+  corner_where(
+    is_unseen(job, drawn, :rear),
+    is_unseen(job, drawn, :bottom),
+    is_unseen(job, drawn, :left),
+  )
 }
 
 fn is_unseen(job: Job, drawn: [Side], side: Side) -> Bool {

@@ -6,14 +6,14 @@ import ./symmetry { partner_place }
 fn views(job: Job) -> List<View> { plan_for(job).figures.all.map(figure => figure.view) }
 
 test "a bare box takes one perspective" {
-  expect views(Job()) == [:perspective(Corner {})]
+  expect views(Job()) == [:perspective(:front_top_right)]
   expect plan_for(Job()).omissions.map(it => it.excuse) == List.filled(6, Excuse.plain)
 }
 
 test "the perspective turns to face a mirrored side that's left out" {
   var job = job_with([outside("handle", :left), outside("handle", :right)])
   job.width.likeness = :mirrored
-  expect views(job) == [:perspective(Corner { is_left: true }), :outside(:right)]
+  expect views(job) == [:perspective(:front_top_left), :outside(:right)]
 }
 
 test "a side with two screws in a spot only mirrors another that has two" {

@@ -1,6 +1,6 @@
 // English for places and for lists of things.
 import unicode
-import ./box { Axis, Place, Side, Spot }
+import ./box { Axis, Corner, Place, Side, Spot }
 import ./features { Feature }
 import ./symmetry { Likeness }
 
@@ -38,6 +38,10 @@ pub fn capitalized(words: Str) -> Text {
   "{first.upper_ascii()}{words.strip_prefix(first) else ""}"
 }
 
+pub fn corner_name(corner: Corner) -> Text {
+  "{corner.side(:depth).label}, {corner.side(:height).label} and {corner.side(:width).label}"
+}
+
 pub fn spot_name(spot: Spot) -> Text {
   if spot == Spot { column: 1, row: 1 } { return "center" }
   "{["upper", "middle", "lower"][spot.row]} {["left", "center", "right"][spot.column]}"
@@ -70,3 +74,4 @@ expect [the("lid"), the("the lid"), the("a"), the("anvil")]
 expect listed_once(["pin", "nut", "pin", "cam"]) == "pin, nut and cam"
 expect capitalized("left side") == "Left side"
 expect place_name(:outside(:top, Spot { column: 2, row: 0 })) == "top, upper right"
+expect corner_name(:rear_top_left) == "rear, top and left side"
