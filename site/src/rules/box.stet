@@ -109,6 +109,8 @@ pub table Corner     | is_rear: Bool | is_bottom: Bool | is_left: Bool {
   rear_bottom_left   | true          | true            | true
 }
 
+pub Corner is Json
+
 pub fn corner_where(is_rear: Bool, is_bottom: Bool, is_left: Bool) -> Corner {
   claim (result.is_rear, result.is_bottom, result.is_left) == (is_rear, is_bottom, is_left)
 

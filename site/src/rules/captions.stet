@@ -7,7 +7,7 @@ import ./job { Job }
 import ./lean { is_crowded }
 import ./meanings { is_home_of, opposite_of }
 import ./plan { Omission, Plan }
-import ./sides { excuse_for, is_disputed }
+import ./sides { excuse_for, is_disputed, is_unfaced_twin }
 import ./wording { capitalized, corner_name, listed_once, names, the }
 
 pub fn title(view: View) -> Text {
@@ -91,7 +91,7 @@ fn twin_clause(plan: Plan, twin: Side) -> Text {
 // Explains a figure that someone might not expect to find in the list.
 pub fn remark(job: Job, plan: Plan, figure: Figure) -> Text? {
   match figure.view {
-    :perspective(_) if figure.number == 1 => {
+    :perspective(_) if figure.number == 1 and job.corner is none => {
       twins = plan.omissions.filter(it => it.excuse is :twin(_)).map(it => the(it.side.label))
       if twins.is_empty() { return none }
       "Taken from this corner to show the features on {wording.listed(twins)}."
@@ -99,6 +99,8 @@ pub fn remark(job: Job, plan: Plan, figure: Figure) -> Text? {
     :outside(side) if is_disputed(job, side) => "It doesn't match the {side.opposite().label}."
     :outside(side) if excuse_for(job, side) is not none =>
       "It's only drawn to carry a section line."
+    :outside(side) if is_unfaced_twin(job, side) and not job.requested.has(side) =>
+      "It matches the {side.opposite().label}, but FIG. 1 doesn't show its features."
     :moved(surface) if plan.is_lean and is_crowded(job.features.all, surface) =>
       "Too crowded for broken lines."
     :enlarged(_, _) => {

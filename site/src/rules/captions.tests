@@ -209,6 +209,10 @@ test "a plain side that nobody asked for has a remark, and each remark is true" 
       expect plan.figures.all.any(
         other => other.view is :cutaway(_) and other.parent == figure.number
       )
+    } else if job.corner is not none and is_left_out_as_twin(Job { ..job, corner: none }, side) {
+      partner = side_words(side_words(side).2).0
+      expect said == "It matches the {partner}, but FIG. 1 doesn't show its features."
+      expect not plan.figures.all[0].view.shows(job.features.on(side)[0])
     } else {
       expect said is none
     }

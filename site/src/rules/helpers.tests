@@ -1,5 +1,5 @@
 import random
-import ./box { Cell, Side, Spot, Third, all_spots, thirds }
+import ./box { Cell, Corner, Side, Spot, Third, all_spots, thirds }
 import ./features { Feature, Features, Motion }
 import ./job { Job, Pair }
 import ./symmetry { Likeness }
@@ -62,10 +62,11 @@ pub data Answers {
   width: Pair,
   height: Pair,
   requested: Side?,
+  corner: Corner? = none,
 }
 
 pub fn Answers.job(self) -> Job {
-  var job = Job { ..job_with([]), depth: @depth, width: @width, height: @height }
+  var job = Job { ..job_with([]), depth: @depth, width: @width, height: @height, corner: @corner }
   if @requested is some(side) { job.requested.push(side) }
   for (feature, is_alone) in @features {
     job.features.add(feature)
@@ -120,5 +121,6 @@ pub fn loose_job(seed: u32) -> Job {
     if feature.moves() and rng.below(10) == 0 { job.features.update(ticked(feature)) }
   }
 
+  job.corner = Corner.all.get(rng.below(16))
   job
 }

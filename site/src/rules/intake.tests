@@ -34,3 +34,17 @@ test "mending keeps the names and numerals that it can" {
   expect labels(text.replace("14", "101")) == ["flip lid 12", "unnamed part 101"]
   expect labels(text.replace("12", "-3")) == ["flip lid 12", "unnamed part 14"]
 }
+
+fn file_with_corner(written: Str) -> Text {
+  write_file(Job { ..Job(), corner: :rear_top_left }).replace(`"rear_top_left"`, written)
+}
+
+test "a corner is saved by its name" {
+  expect read_file(file_with_corner(`"front_bottom_right"`))
+    == Job { ..Job(), corner: :front_bottom_right }
+}
+
+test "a job whose corner can't be read is neither opened nor mended" {
+  text = file_with_corner(each(`"rear_top"`, `"rear_left_top"`, `""`, "5", "true", "[]", "\{}"))
+  expect read_file(text) is none and read_stored(text) is none
+}

@@ -1,6 +1,6 @@
 // All the answers that the interview collects about one invention.
 import json { Json }
-import ./box { Axis, Side }
+import ./box { Axis, Corner, Side }
 import ./features { Features }
 import ./symmetry { Likeness }
 
@@ -11,7 +11,7 @@ pub type Length = Int where 4 <= it <= 10
 pub data Pair { distance: Length = 8, likeness: Likeness? = none }
 
 // `requested` has the sides to draw even if they could be left out, and `is_lean` chooses the
-// lean set of figures over the full one.
+// lean set of figures over the full one. `corner` is FIG. 1's, or none for Automatic.
 pub data Job {
   title: Text,
   features: Features,
@@ -20,6 +20,7 @@ pub data Job {
   height: Pair = Pair {},
   requested: List<Side> = [],
   is_lean: Bool = false,
+  corner: Corner? = none,
 }
 
 pub Pair is Json

@@ -119,7 +119,13 @@ test "the lean set is the model's, with its section lines, broken lines and rema
   expect_the_model(answers.job())
 }
 
-test "so it is where there's more to drop" { expect_the_model(loose_job(u32(each(0..600)))) }
+test "so it is where there's more to drop" {
+  expect_the_model(Job { ..loose_job(u32(each(0..600))), corner: none })
+}
+
+test "so it is from each corner" {
+  expect_the_model(Job { ..loose_job(u32(each(0..75))), corner: each(Corner.all) })
+}
 
 test "the lean set is never longer or dearer" (seed: u32, rates: Rates) {
   plans = plans_for(loose_job(seed))

@@ -136,6 +136,11 @@ pub spec fn is_false_twin(job: Job, side: Side) -> Bool {
   said_of(job, side) is some(likeness) and not sides_match(job.features.all, side, likeness)
 }
 
+// Whether a corner has been chosen for FIG. 1 from which this side can't be seen.
+pub spec fn is_behind_chosen_corner(job: Job, side: Side) -> Bool {
+  job.corner is some(corner) and not meets_at(side, corner)
+}
+
 // Whether some cutaway's section line can go on this side, and on no other that's drawn.
 pub spec fn must_carry_a_line(figures: FigureList, side: Side) -> Bool {
   any plane: Plane {

@@ -7,9 +7,9 @@ import ./features { Feature }
 import ./figures { FigureList, Surface, View }
 import ./job { Job }
 import ./meanings {
-  cutaway_count, expose_everything, has_one_perspective, is_called_for, has_like_enlarged,
-  is_drawn_moved, is_indispensable, is_false_twin, is_part_of, is_plain, is_seen_square_on,
-  is_true_twin, is_visible, must_carry_a_line, opposite_of, stands_for,
+  cutaway_count, expose_everything, has_one_perspective, is_behind_chosen_corner, is_called_for,
+  has_like_enlarged, is_drawn_moved, is_indispensable, is_false_twin, is_part_of, is_plain,
+  is_seen_square_on, is_true_twin, is_visible, must_carry_a_line, opposite_of, stands_for,
 }
 import ./sides { Excuse, excuse_for, has_features, is_fair }
 
@@ -53,10 +53,13 @@ pub fn plan_for(job: Job) -> Plan {
     if job.requested.has(side) or is_false_twin(job, side) { result.figures.has(:outside(side)) }
   }
 
-  // Of two sides that are said to match and do, the far one is only drawn on request.
+  // Of two sides that are said to match and do, the far one is only drawn on request, or if it has
+  // features that can't be seen from the chosen corner.
   claim every side in [Side.rear, Side.left, Side.bottom] {
     if is_true_twin(job, side) {
-      result.figures.has(:outside(side)) == job.requested.has(side)
+      result.figures.has(:outside(side))
+        == (job.requested.has(side)
+          or (is_behind_chosen_corner(job, side) and not is_plain(job, side)))
     }
   }
 
@@ -109,7 +112,7 @@ pub fn plan_for(job: Job) -> Plan {
   prove every side: Side { needed.has(side) == (excuse_for(job, side) is none) }
   prove every side: Side { drawn.has(side) == (needed.has(side) or marking.has(side)) }
 
-  var figures = main_figures(corner_for(job, drawn), drawn, planes)
+  var figures = main_figures(job.corner else automatic_corner(job, drawn), drawn, planes)
   add_moved(edit figures, job.features.all)
   add_enlarged(edit figures, job.features.all)
   prove every side: Side { figures.has(:outside(side)) == drawn.has(side) }
@@ -124,7 +127,7 @@ pub fn plan_for(job: Job) -> Plan {
 
 // The perspective faces each twin that's left out, so that its features are on paper too. Twins are
 // opposites, so there's at most one on each axis, and one corner sees them all.
-fn corner_for(job: Job, drawn: [Side]) -> Corner {
+fn automatic_corner(job: Job, drawn: [Side]) -> Corner {
   corner_where(
     is_unseen(job, drawn, :rear),
     is_unseen(job, drawn, :bottom),

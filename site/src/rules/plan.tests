@@ -91,7 +91,8 @@ fn adds_something(job: Job, side: Side) -> Bool {
   looks = looks_of(job, side)
   likeness = job.pair(side.axis).likeness else return not looks.is_empty()
   if looks != looks_of(job, side.opposite(), is_flipped: likeness == :mirrored) { return true }
-  not looks.is_empty() and side is :front | :right | :top
+  is_out_of_sight = job.corner is some(corner) and not corner.name.contains(side.name)
+  not looks.is_empty() and (side is :front | :right | :top or is_out_of_sight)
 }
 
 test "no figure is padding" (answers: Answers) {

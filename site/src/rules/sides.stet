@@ -1,7 +1,9 @@
 // Decides which of the six sides need a figure of their own.
 import ./box { Side }
 import ./job { Job }
-import ./meanings { is_false_twin, is_plain, is_true_twin, said_of, sides_match }
+import ./meanings {
+  is_behind_chosen_corner, is_false_twin, is_plain, is_true_twin, said_of, sides_match,
+}
 import ./symmetry { Likeness }
 
 // Why a side is left out. A twin is like its opposite side, and only the lean set leaves out a side
@@ -28,13 +30,24 @@ pub fn excuse_for(job: Job, side: Side) -> Excuse? {
   claim (result is not none)
     == (not job.requested.has(side)
       and not is_false_twin(job, side)
-      and (is_plain(job, side) or (side == side.axis.far() and is_true_twin(job, side))))
+      and (is_plain(job, side)
+        or (side == side.axis.far()
+          and is_true_twin(job, side)
+          and not is_behind_chosen_corner(job, side))))
 
   if job.requested.has(side) or is_disputed(job, side) { return none }
   if not has_features(job, side) { return :plain }
+  if is_unfaced_twin(job, side) { return none }
 
   likeness = try job.pair(side.axis).likeness
   if side == side.axis.far() { :twin(likeness) } else { none }
+}
+
+// A twin that's left out has its features in FIG. 1 alone, so it can't be left out if the chosen
+// corner looks away from it.
+pub fn is_unfaced_twin(job: Job, side: Side) -> Bool {
+  corner = job.corner else return false
+  side == side.axis.far() and job.pair(side.axis).likeness is not none and not corner.faces(side)
 }
 
 pub fn has_features(job: Job, side: Side) -> Bool {
