@@ -100,6 +100,7 @@ fn give_answer(tab: BrowserTab, answer: Answer, meanwhile: fn()) {
   match answer {
     :title => tab.paste(css("#title"), "s")
     :width => tab.type("Width", "4")
+    :corner => tab.type("FIG. 1 is taken from", "Rear, top and left side")
     :add => tab.click("Add")
     :rename => tab.click("Save")
     :remove => tab.click("Remove helical cutter 22")
@@ -119,6 +120,7 @@ fn give_answer(tab: BrowserTab, answer: Answer, meanwhile: fn()) {
 table Answer   | step: Str {
   title        | "Object"
   width        | "Object"
+  corner       | "Object"
   add          | "Inside"
   rename       | "Inside"
   remove       | "Inside"

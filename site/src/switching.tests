@@ -93,6 +93,7 @@ test "a file is refused if it holds what the forms wouldn't give" {
     ("pencil sharpener", `pencil\nsharpener`),
     (`"numeral":12`, `"numeral":10`),
     (`"numeral":12,`, ""),
+    (`"requested":`, `"corner":"rear_top","requested":`),
   )
   tab = open_tab("/")
   tab.click("Padlock")

@@ -1,8 +1,8 @@
-// The question of what the object is, and roughly what shape.
+// The question of what the object is, roughly what shape, and which corner shows it best.
 import ../desk
-import ../rules/box { Axis }
+import ../rules/box { Axis, Corner }
 import ../rules/examples
-import ../rules/wording { capitalized }
+import ../rules/wording { capitalized, corner_name }
 import ../switching
 
 pub view ObjectStep() {
@@ -31,6 +31,15 @@ pub view ObjectStep() {
       </label>
     }
   </div>
+  <label>
+    "FIG. 1 is taken from"
+    <select value={desk.job.corner} on.change={desk.change(job => job.corner = value)}>
+      <option value="">"Automatic"</option>
+      for corner in Corner.all {
+        <option value={corner.name}>{capitalized(corner_name(corner))}</option>
+      }
+    </select>
+  </label>
   <div class="examples">
     <button class.primary={examples.all().has(desk.job)} on.click={switching.start_blank()}>
       "Start with a bare box"

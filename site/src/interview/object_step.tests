@@ -1,0 +1,181 @@
+import test_tabs { BrowserTab, css, open_tab, wait }
+import ../rules/box { Side }
+import ../rules/features { Features }
+import ../rules/helpers { job_with, moving, outside }
+import ../rules/intake { write_file }
+import ../rules/job { Job }
+
+with test_tabs
+
+const choice = "FIG. 1 is taken from"
+
+fn chosen(tab: BrowserTab) -> List<Text> { tab.texts(css("#interview option:checked")) }
+
+fn offers(tab: BrowserTab) -> List<Text> { tab.texts(css(".masthead small")) }
+
+fn captions(tab: BrowserTab) -> List<Text> { tab.texts(css(".caption")) }
+
+test "the choice offers Automatic, and then the eight corners" {
+  expect open_tab("/").texts(css("#interview option")) == [
+    "Automatic",
+    "Front, top and right side",
+    "Front, top and left side",
+    "Front, bottom and right side",
+    "Front, bottom and left side",
+    "Rear, top and right side",
+    "Rear, top and left side",
+    "Rear, bottom and right side",
+    "Rear, bottom and left side",
+  ]
+}
+
+test "the camera's caption, sketch, table and box follow its corner" {
+  tab = open_tab("/")
+  tab.click("Instant camera")
+  expect chosen(tab) == ["Automatic"]
+  before = captions(tab)
+  tab.type(choice, "Rear, top and left side")
+  expect captions(tab)[0]
+    == "FIG. 1 is a rear, top and left side perspective view of the instant camera."
+  expect tab.texts(css(".tile:nth-of-type(1) text")) == ["16", "20", "22"]
+  expect before.size == 10 and captions(tab)[1..] == before[1..]
+  expect tab.texts(css(".total")) == ["430.00"]
+  rows = tab.texts(css(".coverage tbody tr"))
+  expect rows[0] == "lens 12 Front, center FIGS. 2, 8"
+  expect rows[2] == "film door 16 Rear, center FIGS. 1, 3, 9"
+  tab.click("FIG. 1 Perspective")
+  wait(1s)
+  expect tab.texts(css(".ink-side_name")) == ["rear", "left", "top"]
+}
+
+fn camera_from_the_rear() -> BrowserTab {
+  tab = open_tab("/")
+  tab.click("Instant camera")
+  tab.type(choice, "Rear, top and left side")
+  tab
+}
+
+test "from the rear, the lean camera keeps its front in place of its rear" {
+  tab = camera_from_the_rear()
+  tab.click("Lean set")
+  expect offers(tab)[1] == "7 figures for 320.00" and captions(tab).size == 7
+  expect captions(tab)[0].ends_with(". The broken lines show the film door open.")
+  expect captions(tab)[1]
+    == "FIG. 2 is a front elevation view of the instant camera. The broken lines show the lens slid out."
+  expect tab.texts(css(".reason"))[0] == "The rear is shown in FIG. 1."
+}
+
+test "a corner can save the second perspective or move it, and each choice is undone in turn" {
+  parts = [outside("socket", :rear), moving(outside("battery", :bottom), :detaches)]
+  tab = open_tab("/")
+  tab.store(:unsent, "job", write_file(Job { ..Job(), features: Features.of(parts) }))
+  expect offers(tab) == ["4 figures for 155.00", "2 figures for 80.00"]
+  tab.click("Lean set")
+
+  rear_view = "a rear, bottom and right side perspective view of the invention. "
+    + "The broken lines show the battery removed."
+  tab.type(choice, "Rear, bottom and right side")
+  expect offers(tab) == ["4 figures for 155.00", "1 figure for 40.00"]
+  expect captions(tab) == ["FIG. 1 is {rear_view}"]
+  tab.type(choice, "Front, top and left side")
+  expect offers(tab)[1] == "2 figures for 80.00" and captions(tab)[1] == "FIG. 2 is {rear_view}"
+
+  for earlier in ["Rear, bottom and right side", "Automatic"] {
+    tab.click("Undo")
+    expect chosen(tab) == [earlier]
+  }
+}
+
+fn both_sets(tab: BrowserTab) -> List<Text> {
+  var seen = List<Text>()
+  for set in ["Lean set", "Full set"] {
+    tab.click(set)
+    seen += tab.texts(css(".results"))
+  }
+
+  seen
+}
+
+test "the sharpener from below has no remark, and Automatic puts everything back" {
+  tab = open_tab("/")
+  before = both_sets(tab)
+  tab.type(choice, "Front, bottom and left side")
+  expect tab.count(css(".remark")) == 0
+  expect offers(tab) == ["7 figures for 290.00", "5 figures for 215.00"]
+  tab.click("Lean set")
+  expect tab.texts(css(".tile:not(.left-out) .legend")) == [
+    "FIG. 1 Perspective",
+    "FIG. 2 Right side",
+    "FIG. 3 Top",
+    "FIG. 4 Cutaway",
+    "FIG. 5 Enlarged detail",
+  ]
+  expect captions(tab)[0].ends_with(". The broken lines show the shavings drawer slid out.")
+  expect captions(tab)[3].contains(" taken along line 4–4 of FIG. 3,")
+
+  tab.type(choice, "Automatic")
+  expect both_sets(tab) == before
+  expect tab.texts(css(".remark"))
+    == ["Taken from this corner to show the features on the left side."]
+}
+
+test "from the right, the table still has a figure for the sharpener's left vent" {
+  tab = open_tab("/")
+  tab.type(choice, "Front, top and right side")
+  expect offers(tab) == ["8 figures for 330.00", "5 figures for 215.00"]
+  expect tab.texts(css(".coverage tbody tr"))[3] == "vent 18 Left side, middle left FIG. 4"
+  tab.click("Lean set")
+  expect tab.texts(css(".coverage tbody tr"))[3] == "vent 18 Left side, middle left FIG. 3"
+}
+
+test "in either set, the choice, the caption, the sketch and the box have the same three sides" {
+  sides = Side.all.map(side => outside("pip", side))
+  tab = open_tab("/")
+  tab.store(:unsent, "job", write_file(Job { ..job_with(sides), is_lean: each(false, true) }))
+  for words in tab.texts(css("#interview option"))[1..] {
+    tab.type(choice, words)
+    tab.click("FIG. 1 Perspective")
+    wait(1s)
+    named = Side.all.filter(side => words.lower_ascii().contains(side.name))
+    expect captions(tab)[0] == "FIG. 1 is a {words.lower_ascii()} perspective view of the gadget."
+    expect tab.texts(css(".tile:nth-of-type(1) text")) == named.map(it => "{12 + 2 * Int(it)}")
+    expect tab.texts(css(".ink-side_name")) == named.map(it => "{it.name}")
+  }
+}
+
+test "the corner lasts through another answer, and a reload or a file" {
+  tab = camera_from_the_rear()
+  tab.type(css("#title"), "toy camera")
+  if each(true, false) {
+    tab.reload()
+  } else {
+    tab.click("Save file")
+    tab.add_file("camera.json", "application/json", tab.downloads()[0].body)
+    tab.click("New")
+    tab.click("Replace")
+    tab.type(css("input[type=file]"), "camera.json")
+  }
+
+  expect chosen(tab) == ["Rear, top and left side"]
+  expect captions(tab)[0]
+    == "FIG. 1 is a rear, top and left side perspective view of the toy camera."
+}
+
+// The page saved this before the corner could be chosen.
+const old_file = `{"title":"tin","features":{"all":[{"numeral":12,"name":"lid","place":{"outside":["top",{"column":1,"row":1}]},"shape":"round","is_small":false,"motion":"opens","is_separate":false}]},"depth":{"distance":8},"width":{"distance":8},"height":{"distance":8},"requested":[],"is_lean":true}`
+
+test "an example, a new job and an old file start as Automatic" {
+  tab = camera_from_the_rear()
+  tab.add_file("old.json", "application/json", old_file.bytes)
+  (button, title) = each(("Padlock", "padlock"), ("Start with a bare box", ""), ("Open", "tin"))
+  if button == "Open" { tab.type(css("input[type=file]"), "old.json") } else { tab.click(button) }
+  tab.click("Replace")
+  expect tab.value(css("#title")) == title and chosen(tab) == ["Automatic"]
+}
+
+test "a choice that a tab turns down, for being out of date, isn't left showing" {
+  tab = open_tab("/")
+  tab.store(:unsent, "job", write_file(examples.padlock()), is_heard: false)
+  tab.type(choice, "Rear, top and left side")
+  expect tab.value(css("#title")) == "padlock" and chosen(tab) == ["Automatic"]
+}
