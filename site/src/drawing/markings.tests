@@ -1,4 +1,4 @@
-import ../rules/box { Axis, Place, Side, Spot, all_spots, thirds }
+import ../rules/box { Axis, Corner, Place, Side, Spot, all_spots, thirds }
 import ../rules/captions { caption }
 import ../rules/features { Feature, Motion, Shape }
 import ../rules/figures { Surface }
@@ -280,6 +280,16 @@ test "16 numerals stand apart on a second perspective" (spots: [Spot; 16], lengt
   expect_readable_sketches(job)
 }
 
+test "16 numerals stand apart from any corner" (
+  corner: Corner,
+  spots: [Spot; 16],
+  lengths: [Length; 3],
+) {
+  sides = Axis.all.map(axis => corner.side(axis))
+  parts = List.filled_by(16, at => outside("pip", sides[at % 3], spots[at].column, spots[at].row))
+  expect_readable_sketches(Job { ..shaped(job_with(parts), lengths), corner })
+}
+
 fn phantom_lines(sketch: Sketch) -> List<Stroke> { sketch.strokes.filter(it => it.ink == :phantom) }
 
 // Each of these jobs' parts is round, and so takes one line.
@@ -299,6 +309,18 @@ test "a sketch has broken lines for the parts that its caption says, as a moved 
   }
 }
 
+fn expect_broken_lines_beside_first_part(job: Job, side: Side) {
+  (part, lean) = (job.features.all[0], plans_for(job).lean)
+  sketch = marked_sketch(job, lean, lean.figures.showing(part)[0])
+  glyph = Glyph(part, job.features, Panel(:side(side), size_of(job)))
+  points = phantom_lines(sketch).flat_map(line => line.points)
+  expect not points.is_empty()
+  for point in points {
+    expect point.x.abs() < 100.0 and point.y.abs() < 75.0
+    expect distance(point, glyph.on_paper(Point {}, sketch)) < 4.0 * glyph.radius * sketch.scale
+  }
+}
+
 test "on a perspective, broken lines are beside their own part, and on the sheet" (
   spot: Spot,
   shape: Shape,
@@ -308,14 +330,12 @@ test "on a perspective, broken lines are beside their own part, and on the sheet
   for side in Side.all {
     part = Feature { ..moving(outside("lid", side, spot.column, spot.row), motion), shape }
     job = shaped(job_with([part, outside("foot", :bottom), outside("plug", :rear)]), lengths)
-    lean = plans_for(job).lean
-    sketch = marked_sketch(job, lean, lean.figures.showing(part)[0])
-    glyph = Glyph(job.features.all[0], job.features, Panel(:side(side), size_of(job)))
-    points = phantom_lines(sketch).flat_map(line => line.points)
-    expect lean.figures.all.size == 2 and not points.is_empty()
-    for point in points {
-      expect point.x.abs() < 100.0 and point.y.abs() < 75.0
-      expect distance(point, glyph.on_paper(Point {}, sketch)) < 4.0 * glyph.radius * sketch.scale
+    expect plans_for(job).lean.figures.all.size == 2
+    expect_broken_lines_beside_first_part(job, side)
+    for corner in Corner.all {
+      if corner.faces(side) {
+        expect_broken_lines_beside_first_part(Job { ..job, corner }, side)
+      }
     }
   }
 }
