@@ -5,7 +5,7 @@ import ./features { Feature }
 import ./figures { Figure, View }
 import ./job { Job }
 import ./lean { is_crowded }
-import ./meanings { is_home_of, opposite_of }
+import ./meanings { corner_words, is_home_of, opposite_of }
 import ./plan { Omission, Plan }
 import ./sides { excuse_for, is_disputed, is_unfaced_twin }
 import ./wording { capitalized, corner_name, listed_once, names, the }
@@ -35,6 +35,11 @@ pub fn caption(job: Job, plan: Plan, figure: Figure) -> Text {
       )
       else => true
     }
+  }
+
+  // A perspective's names the three sides that it faces.
+  claim if figure.view is :perspective(corner) {
+    result.starts_with("FIG. {own} is a {corner_words(corner)} perspective view of ")
   }
 
   "FIG. {figure.number} is {description(job, plan, figure)}.{broken_lines(job, plan, figure)}"

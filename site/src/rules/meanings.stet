@@ -49,6 +49,19 @@ spec fn meets_at(side: Side, corner: Corner) -> Bool {
   }
 }
 
+pub spec fn corner_words(corner: Corner) -> Str {
+  match corner {
+    :front_top_right => "front, top and right side"
+    :front_top_left => "front, top and left side"
+    :front_bottom_right => "front, bottom and right side"
+    :front_bottom_left => "front, bottom and left side"
+    :rear_top_right => "rear, top and right side"
+    :rear_top_left => "rear, top and left side"
+    :rear_bottom_right => "rear, bottom and right side"
+    :rear_bottom_left => "rear, bottom and left side"
+  }
+}
+
 pub spec fn sees_edge_on(side: Side, plane: Plane) -> Bool {
   match plane.axis {
     :depth => side is :right | :left | :top | :bottom

@@ -7,9 +7,9 @@ import ./features { Feature }
 import ./figures { FigureList, Surface, View }
 import ./job { Job }
 import ./meanings {
-  cutaway_count, expose_everything, has_one_perspective, is_behind_chosen_corner, is_called_for,
-  has_like_enlarged, is_drawn_moved, is_indispensable, is_false_twin, is_part_of, is_plain,
-  is_seen_square_on, is_true_twin, is_visible, must_carry_a_line, opposite_of, stands_for,
+  cutaway_count, expose_everything, faces, has_one_perspective, is_behind_chosen_corner,
+  is_called_for, has_like_enlarged, is_drawn_moved, is_indispensable, is_false_twin, is_part_of,
+  is_plain, is_seen_square_on, is_true_twin, is_visible, must_carry_a_line, opposite_of, stands_for,
 }
 import ./sides { Excuse, excuse_for, has_features, is_fair }
 
@@ -100,6 +100,16 @@ pub fn plan_for(job: Job) -> Plan {
 
   // FIG. 1 is a perspective, and no other figure is.
   claim has_one_perspective(result.figures)
+
+  // It's taken from the chosen corner. With Automatic, it faces the rear, the left or the bottom
+  // just if that side has features and is left out.
+  claim if job.corner is some(corner) { result.figures.all[0].view == :perspective(corner) }
+  claim every side in [Side.rear, Side.left, Side.bottom] {
+    if job.corner is none {
+      faces(result.figures.all[0].view, side)
+        == (not is_plain(job, side) and not result.figures.has(:outside(side)))
+    }
+  }
 
   // Every job has a plan.
   claim never panics
