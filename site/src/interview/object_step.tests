@@ -143,6 +143,18 @@ test "in either set, the choice, the caption, the sketch and the box have the sa
   }
 }
 
+test "a new corner lets go of FIG. 1's card, and the box follows when it's picked again" {
+  tab = camera_from_the_rear()
+  tab.click("FIG. 1 Perspective")
+  tab.type(choice, "Front, bottom and right side")
+  wait(1s)
+  expect tab.count(css(".tile[aria-pressed=true]")) == 0
+  expect tab.texts(css(".ink-side_name")) == ["rear", "left", "top"]
+  tab.click("FIG. 1 Perspective")
+  wait(1s)
+  expect tab.texts(css(".ink-side_name")) == ["front", "right", "bottom"]
+}
+
 test "the corner lasts through another answer, and a reload or a file" {
   tab = camera_from_the_rear()
   tab.type(css("#title"), "toy camera")
