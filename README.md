@@ -128,10 +128,13 @@ What's said here about which figures are drawn is about the full set.
 
 ## What's proved
 
-Planning both sets always ends, and never panics. These hold of the full set for every job.
+Planning both sets always ends, and never panics. These hold of the full set for every job, whatever
+its corner.
 
 - Every feature is visible in at least one figure. "Visible" means that the figure faces the
   feature's side, or cuts through its place inside.
+- FIG. 1 is taken from the corner that you chose. With Automatic, it faces the rear, the left or the
+  bottom just when that side has features and is left out.
 - Each side is either drawn or listed as left out, and never both.
 - A side is left out as a mirror image, or as identical, only if you said that it is, every feature
   on it and on its opposite has a partner of its own, and the opposite is drawn. So two screws in
@@ -139,7 +142,7 @@ Planning both sets always ends, and never panics. These hold of the full set for
 - A side is left out as plain only if it has no features.
 - A side that's marked "Draw anyway" is drawn, and so are two that are said to match and don't.
 - Of two sides that are said to match and do, the rear, left or bottom is left out unless you ask
-  for it.
+  for it, or it has features and the chosen corner doesn't face it.
 - Apart from a request or a mismatch, a plain side is only drawn for a section line that no other
   side in the plan could carry.
 - Each tiny part is enlarged, or a part like it is, and no enlarged view could be dropped with that
@@ -172,6 +175,7 @@ These are proved too.
 - A caption begins with its figure's number, and that of a cutaway, moved or enlarged view cites its
   parent's. The reason for leaving out a matching side cites the figure of its opposite or, if that
   has none, a perspective that faces it. A dropped side's reason cites a perspective that faces it.
+- A perspective's caption names its corner. That its sketch is from that corner is only tested.
 - No two areas have the same letters, and an enlarged view's caption gives its own. That the
   parent's sketch has the same ones is only tested.
 - No two features share a reference numeral. Adding, changing or removing one leaves the others as
@@ -208,6 +212,9 @@ On generated jobs:
 - The lean set against a model: its ties, the order of its figures, which side carries each section
   line, just which parts are in broken lines on each figure, and its remarks.
 - That neither ticks nor the choice change the full set.
+- That a chosen corner changes nothing in the full set after FIG. 1, but for the matching sides that
+  it doesn't face, which are as if drawn anyway. That choosing Automatic's own corner changes only
+  the remark.
 - That a sketch has broken lines for the parts that its caption names.
 - Which of the like parts' enlarged views are kept, and which parts each says that it stands for.
 - That each sketch labels just the features that the proofs call visible, and marks section lines
@@ -221,6 +228,8 @@ On generated jobs:
 On fixed jobs:
 
 - Which of several equally good sets of cuts is chosen, and where things go in a sketch.
+- That the choice, the caption, the sketch and the box agree on each of the eight corners, and that
+  a file with a damaged corner is refused.
 - That what's typed lasts, and has its notice, through shuffled runs of visits, saves, undos and
   changes in another tab.
 - The rest of what the page shows and does, including undo, files, ticks, two tabs, damaged storage,
@@ -245,4 +254,4 @@ and undo. It leaves out four parts that might seem to fit:
 - zoomable pans a flat picture, and dragging here turns the box.
 - sortable would reorder figures, whose order comes from the rules.
 - panes isn't needed, since the interview has one useful width and the page scrolls as a whole.
-- combobox is for picking by typing, and no select here has more than six choices.
+- combobox is for picking by typing, and no select here has more than nine choices.
