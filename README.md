@@ -143,29 +143,32 @@ its corner.
 - A side that's marked "Draw anyway" is drawn, and so are two that are said to match and don't.
 - Of two sides that are said to match and do, the rear, left or bottom is left out unless you ask
   for it, or it has features and the chosen corner doesn't face it.
-- Apart from a request or a mismatch, a plain side is only drawn for a section line that no other
-  side in the plan could carry.
-- Each tiny part is enlarged, or a part like it is, and no enlarged view could be dropped with that
-  still true.
+- Apart from "Draw anyway" or a mismatch, a plain side is only drawn for a section line that no
+  other drawn side could carry.
+- Each tiny part is enlarged, or a part like it is. Dropping any enlarged view would leave some tiny
+  part with neither.
 - Each moving part is drawn moved, or its partner is if its side is left out. Every moved view shows
   a moving part.
 - No smaller set of cuts would expose every hidden part. FIG. 1 is the only perspective.
 - Figure numbers run from 1 without gaps, and no view is listed twice.
-- Every cutaway refers to an earlier outside view that sees the cut edge on. Every enlarged or moved
-  view refers to the earlier figure of its side or cut.
+- Every cutaway has a parent: an earlier view of a side, on which the cut appears as a line. The
+  parent of an enlarged or moved view is the earlier figure of its side or cut.
 
 These hold of the lean set for every job.
 
 - Every feature is visible in at least one figure, and the cuts and enlarged views are the full
   set's.
 - Each part that the full set draws moved is in a moved view, or among the parts in broken lines on
-  a figure where it's visible. That those reach the caption and the sketch is only tested.
+  a figure where it's visible. That the caption names those parts is only tested.
 - It has just those of the full set's moved views that are crowded or ticked.
-- Its outside figures meet rule 2, and no choice with fewer does. How a tie is settled is only
-  tested.
+- It adds no side, and keeps each side that rule 2 above says is kept. Every cut has a kept side for
+  its line, and every side with features is kept or faced by a perspective. No fewer outside figures
+  would do all that. Which side gets the line, and how a tie is settled, are only tested.
 - FIG. 1 is the full set's, and any other perspective is FIG. 2, from the opposite corner.
-- Each side is either drawn or listed as left out, and never both. One that the full set leaves out
-  has the same excuse, and any other is faced by a perspective.
+- Each side is either drawn or listed as left out, and never both. A side that only the lean set
+  leaves out is faced by a perspective.
+- A side that the full set leaves out is still left out as plain, a mirror image or identical. Its
+  partners may now be seen only in a perspective.
 - It never has more figures than the full set, and never costs more, at any rates.
 - What's said above about figure numbers and parents holds here too.
 
@@ -173,19 +176,23 @@ These are proved too.
 
 - The estimate's total charges each figure once, at the rate for its kind.
 - A caption begins with its figure's number, and that of a cutaway, moved or enlarged view cites its
-  parent's. The reason for leaving out a matching side cites the figure of its opposite or, if that
-  has none, a perspective that faces it. A dropped side's reason cites a perspective that faces it.
-- A perspective's caption names its corner. That its sketch is from that corner is only tested.
-- No two areas have the same letters, and an enlarged view's caption gives its own. That the
-  parent's sketch has the same ones is only tested.
+  parent's.
+- The reason for leaving out a matching side cites a figure that shows the opposite side. The reason
+  for a side that only the lean set leaves out cites a perspective that faces it.
+- A perspective's caption names its corner.
+- No two enlarged areas have the same letters, and an enlarged view's caption gives its area's.
 - No two features share a reference numeral. Adding, changing or removing one leaves the others as
   they were, and finding a numeral for a new one never overflows.
 - No file opens with a blank feature name, a newline in a name or the title, or a numeral of 10 or
-  less. The text that's saved for a job which meets the rules for files reads back as that job.
+  less.
+- If a job passes the page's check for files, the text that's saved for it reads back as that job.
+  That the check passes every job that you can enter is only tested, and so is the download.
 
 ### Where the proofs stop
 
-- They're about the functions in rules/. None says what the page passes to those, or what it draws.
+- They're about the plan, and the other functions in rules/. That your answers reach those, and that
+  the page shows what they return, is only tested.
+- Nothing in a sketch is proved. Its corner, numerals, lines and letters are only tested.
 - Words such as "visible" and "partner" are defined in rules/meanings.stet, which calls none of the
   code that chooses sides, cuts or details. It shares two things with that code: Stet's own ways of
   ignoring case and spacing in names, and the one-line `FigureList.has`. It also relies on
