@@ -3,12 +3,7 @@
 // isn't split into sheets, so this has Chromium print the built site to PDFs. It pushes each heading
 // down the paper, and finds the last pixel at which it stays on its sheet.
 import assert from "node:assert/strict";
-import { spawn } from "node:child_process";
-import { once } from "node:events";
-import { existsSync, mkdtempSync, readFileSync, rmSync } from "node:fs";
-import { createServer } from "node:http";
-import { tmpdir } from "node:os";
-import { join } from "node:path";
+import { inPage, send, showJob, withSite } from "./support/chromium.mjs";
 
 const a4 = { paperWidth: 8.27, paperHeight: 11.69 };
 
@@ -25,26 +20,7 @@ const longJob = { title: "gadget", features: { all: parts } };
 const sides = ["front", "rear", "right", "left", "top", "bottom"];
 const bareJob = { title: "box", features: { all: [] }, requested: sides };
 
-// These three run in the page.
-async function showJob(job, figures) {
-  const until = async (isReady) => {
-    while (!isReady()) await new Promise((resolve) => setTimeout(resolve, 50));
-  };
-
-  await until(() => document.querySelector(".caption"));
-  if (job) {
-    const chosen = new DataTransfer();
-    chosen.items.add(new File([JSON.stringify(job)], "job.json"));
-    const field = document.querySelector("input[type=file]");
-    field.files = chosen.files;
-    field.dispatchEvent(new Event("change", { bubbles: true }));
-  }
-
-  await until(() => {
-    document.querySelector("dialog.confirm .primary")?.click();
-    return document.querySelectorAll(".caption").length == figures;
-  });
-}
+// These two run in the page.
 
 // A PDF says which sheet each link's target is on, so this links to each heading and its first row.
 function linkHeadings() {
@@ -73,51 +49,6 @@ function sheetOf(pdf, id) {
   return sheet;
 }
 
-const server = createServer((request, response) => {
-  const file = join(process.env.SITE, request.url == "/" ? "index.html" : request.url);
-  if (!existsSync(file)) return response.writeHead(404).end();
-  response.setHeader("content-type", file.endsWith(".js") ? "text/javascript" : "text/html");
-  response.end(readFileSync(file));
-}).listen(0, "127.0.0.1");
-await once(server, "listening");
-
-// Chromium's own sandbox doesn't start for root, and it only opens this site.
-const profile = mkdtempSync(join(tmpdir(), "page-breaks-"));
-const chromium = spawn(
-  process.env.CHROME_PATH ?? "chromium",
-  ["--headless", "--no-sandbox", "--remote-debugging-pipe", `--user-data-dir=${profile}`],
-  { stdio: ["ignore", "ignore", "ignore", "pipe", "pipe"], timeout: 480_000 },
-);
-const exited = once(chromium, "exit");
-
-// Chromium takes commands on one pipe, and answers on another. Each message ends with a zero byte.
-let lastId = 0, unread = "", session;
-chromium.stdio[4].setEncoding("utf8").on("data", (text) => {
-  const messages = (unread + text).split("\0");
-  unread = messages.pop();
-  for (const message of messages.map((it) => JSON.parse(it))) {
-    chromium.emit(message.method ?? `reply ${message.id}`, message);
-  }
-});
-
-async function next(event) {
-  const [message] = await Promise.race([once(chromium, event), exited]);
-  assert(message instanceof Object && !message.error, `Chromium gave ${JSON.stringify(message)}`);
-  return message.result;
-}
-
-function send(method, params) {
-  chromium.stdio[3].write(`${JSON.stringify({ id: ++lastId, method, params, sessionId: session })}\0`);
-  return next(`reply ${lastId}`);
-}
-
-async function inPage(code, ...values) {
-  const expression = `(${code})(...${JSON.stringify(values)})`;
-  const reply = await send("Runtime.evaluate", { expression, awaitPromise: true, returnByValue: true });
-  assert(!reply.exceptionDetails, reply.result.description);
-  return reply.result.value;
-}
-
 // Returns the sheet that the heading is printed on.
 async function checkPushedDown({ title, heading, row }, pixels) {
   await inPage(pushDown, heading, pixels);
@@ -138,13 +69,7 @@ async function checkAtFootOfSheet(section) {
   }
 }
 
-try {
-  const { targetId } = await send("Target.createTarget", { url: "about:blank" });
-  session = (await send("Target.attachToTarget", { targetId, flatten: true })).sessionId;
-  await send("Page.enable");
-  const address = `http://127.0.0.1:${server.address().port}/`;
-  await Promise.all([next("Page.loadEventFired"), send("Page.navigate", { url: address })]);
-
+await withSite(async () => {
   for (const [job, figures] of [[null, 7], [longJob, 33], [bareJob, 7]]) {
     console.log(`Printing the ${job?.title ?? "example"}.`);
     await inPage(showJob, job, figures);
@@ -156,9 +81,4 @@ try {
 
     for (const section of sections) await checkAtFootOfSheet(section);
   }
-} finally {
-  chromium.kill();
-  await exited;
-  server.close();
-  rmSync(profile, { recursive: true, force: true, maxRetries: 10 });
-}
+});
