@@ -59,6 +59,32 @@ test "a saved file opens as the same job" {
   expect tab.texts(css(".caption")) == captions
 }
 
+fn open_text(tab: BrowserTab, text: Str) {
+  tab.add_file("job.json", "application/json", text.bytes)
+  tab.type(css("input[type=file]"), "job.json")
+}
+
+test "a long title is cut short in the file's name, and stays whole in the file" {
+  (letter, typed, kept) = each(("a", 500, 200), ("あ", 78, 66))
+  tab = open_tab("/")
+  tab.click("New")
+  tab.paste(css("#title"), letter.repeat(typed))
+  tab.click("Save file")
+  expect tab.downloads().map(it => it.name) == ["{letter.repeat(kept)}.views.json"]
+  tab.click("Padlock")
+  tab.click("Replace")
+  open_text(tab, tab.downloads()[0].text())
+  expect tab.value(css("#title")) == letter.repeat(typed)
+}
+
+test "a file is named after a short title, or else is called job" {
+  (button, name) = each(("Padlock", "padlock.views.json"), ("New", "job.views.json"))
+  tab = open_tab("/")
+  tab.click(button)
+  tab.click("Save file")
+  expect tab.downloads().map(it => it.name) == [name]
+}
+
 test "a file that isn't a job changes nothing" {
   tab = open_tab("/")
   tab.add_file("other.json", "application/json", each("\{}", "", `{"title":"x"}`).bytes)
@@ -69,9 +95,7 @@ test "a file that isn't a job changes nothing" {
 
 // Opens the sharpener's file, with one piece of its text changed.
 fn open_edited(tab: BrowserTab, piece: Str, replacement: Str) {
-  text = json.encode(examples.sharpener()).replace(piece, replacement)
-  tab.add_file("edited.json", "application/json", text.bytes)
-  tab.type(css("input[type=file]"), "edited.json")
+  open_text(tab, json.encode(examples.sharpener()).replace(piece, replacement))
 }
 
 test "a feature can be added to a file that has the highest numeral there is" {

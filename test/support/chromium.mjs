@@ -34,10 +34,23 @@ chromium.stdio[4].setEncoding("utf8").on("data", (text) => {
   }
 });
 
-export async function next(event) {
+async function next(event) {
   const [message] = await Promise.race([once(chromium, event), exited]);
   assert(message instanceof Object && !message.error, `Chromium gave ${JSON.stringify(message)}`);
   return message.result;
+}
+
+// Resolves to the first such event from now on that `isWanted` accepts.
+export function hear(event, isWanted) {
+  const heard = new Promise((resolve) => {
+    chromium.on(event, function listen({ params }) {
+      if (!isWanted(params)) return;
+      chromium.off(event, listen);
+      resolve(params);
+    });
+  });
+
+  return Promise.race([heard, exited]);
 }
 
 export function send(method, params) {
@@ -50,6 +63,13 @@ export async function inPage(code, ...values) {
   const reply = await send("Runtime.evaluate", { expression, awaitPromise: true, returnByValue: true });
   assert(!reply.exceptionDetails, reply.result.description);
   return reply.result.value;
+}
+
+export function click(label) {
+  return inPage((wanted) => {
+    const controls = [...document.querySelectorAll("button, input")];
+    controls.find((it) => (it.ariaLabel ?? it.textContent) == wanted).click();
+  }, label);
 }
 
 // This runs in the page. It opens the job, if there is one, and waits for that many figures.
