@@ -32,8 +32,7 @@ pub action open_file(file: File) {
 }
 
 pub fn save_file() {
-  name = if desk.job.title.is_blank() { "job" } else { desk.job.title.trim() }
-  Files.download(File([intake.write_file(desk.job)], "{name}.views.json"))
+  Files.download(File([intake.write_file(desk.job)], intake.file_name(desk.job)))
 }
 
 // The browser keeps only one job, so this asks before it replaces someone's own work.

@@ -16,6 +16,25 @@ pub fn is_sound(job: Job) -> Bool {
     and job.features.all.all(feature => is_name(feature.name) and feature.numeral > object_numeral)
 }
 
+pub fn file_name(job: Job) -> Text {
+  // It's short enough for a disk, with room for what a browser adds, such as " (1).crdownload".
+  claim result.size <= 211 and result.ends_with(".views.json")
+
+  // Before the ending comes as much of the title as fits in 200 bytes, in whole characters.
+  spec title = job.title.trim()
+  spec kept = result.size - 11
+  claim if job.title.is_blank() {
+    result == "job.views.json"
+  } else {
+    result.starts_with(title[..kept])
+      and title.is_boundary(kept)
+      and every more in kept + 1..=min(title.size, 200) { not title.is_boundary(more) }
+  }
+
+  name = if job.title.is_blank() { "job" } else { job.title.trim() }
+  "{name}.views.json"
+}
+
 pub fn write_file(job: Job) -> Text { json.encode(job) }
 
 pub fn read_file(text: Str) -> Job? {
