@@ -13,7 +13,7 @@ There's no server. The browser keeps one job, and others can be saved as files.
 
     stet run --watch    # serves the page; needs Node 22.15 or later
     stet prove          # proves the claims
-    stet test           # runs the tests, some of them in Chromium; --scripts adds page breaks
+    stet test           # runs the tests, some of them in Chromium; --scripts adds those in test/
     stet release        # writes the site to site/dist
 
 It's written in Stet, whose pages are experimental. It has only been tried in Chromium. The sketches
@@ -77,6 +77,12 @@ Where the ticket for the lean set was silent:
   broken lines in FIG. 1. Their partners do.
 - A tick lasts through a change from one motion to another, and leaves an unsaved change open. A
   button in Matches doesn't copy it to the partner.
+
+## Files
+
+A saved file is named after as much of the title as fits in 200 bytes of UTF-8, and then
+".views.json". With a blank title it's "job.views.json". The cut is between Unicode characters, so
+it may part a letter from a separate accent. The title inside the file stays whole.
 
 ## Where the brief was silent
 
@@ -187,6 +193,7 @@ These are proved too.
   less.
 - If a job passes the page's check for files, the text that's saved for it reads back as that job.
   That the check passes every job that you can enter is only tested, and so is the download.
+- The name that the page gives a file has as much of the title as fits in 200 bytes, and no more.
 
 ### Where the proofs stop
 
@@ -245,6 +252,8 @@ On fixed jobs:
   and the buttons, and fit the width of A4. The dialog itself isn't tested.
 - That each heading of the results is on the same sheet as what it heads, wherever it falls.
   test/page_breaks.mjs checks that on PDFs from Chromium.
+- That a file reaches the disk and opens as the same job, with long and odd titles.
+  test/downloads.mjs checks that in Chromium.
 
 ## The code
 

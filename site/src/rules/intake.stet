@@ -31,7 +31,7 @@ pub fn file_name(job: Job) -> Text {
       and every more in kept + 1..=min(title.size, 200) { not title.is_boundary(more) }
   }
 
-  name = if job.title.is_blank() { "job" } else { job.title.trim() }
+  name = if job.title.is_blank() { "job" } else { job.title.trim().first_bytes(200) }
   "{name}.views.json"
 }
 
