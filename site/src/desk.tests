@@ -45,6 +45,14 @@ test "a job with a blank name that the browser already holds is mended, and can 
     == "FIG. 9 is an enlarged view of area A of FIG. 5, showing the unnamed part."
 }
 
+test "a job that the browser already holds opens even if it has an unknown key" {
+  tab = open_tab("/")
+  tab.store(:unsent, "job", json.encode(examples.padlock()).replace(`"row"`, `"note":"x","row"`))
+  tab.reload()
+  expect tab.value(css("#title")) == "padlock" and tab.is_visible("8 figures")
+  expect tab.count(css(".alert")) == 0
+}
+
 test "a name that's pasted with a line break stays on one line" {
   tab = open_tab("/")
   tab.click("New")

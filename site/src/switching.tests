@@ -125,3 +125,53 @@ test "a file is refused if it holds what the forms wouldn't give" {
   expect tab.is_visible("That isn't a job that was saved from this page.")
   expect tab.value(css("#title")) == "padlock"
 }
+
+fn expect_price(tab: BrowserTab, figures: Str, total: Str) {
+  expect tab.is_visible(figures) and tab.texts(css(".total")) == [total]
+}
+
+// Saves the instant camera and opens the padlock. Returns the text of the camera's file.
+fn put_camera_away(tab: BrowserTab) -> Text {
+  tab.click("Instant camera")
+  tab.click("Save file")
+  tab.click("Padlock")
+  tab.downloads()[0].text()
+}
+
+fn expect_refused(tab: BrowserTab, text: Str) {
+  open_text(tab, text)
+  expect tab.is_visible("That isn't a job that was saved from this page.")
+  expect tab.value(css("#title")) == "padlock"
+  expect_price(tab, "8 figures", "325.00")
+}
+
+test "a file with a damaged or added key is refused, and the open job stays" {
+  (piece, replacement) = each(
+    (`"motion"`, `"motiom"`),
+    (`"all"`, `"alk"`),
+    (`"likeness"`, `"likenes"`),
+    (`"requested"`, `"cornor":"rear_top_left","requested"`),
+    (`"row"`, `"note":"x","row"`),
+  )
+  tab = open_tab("/")
+  (before, after) = put_camera_away(tab).cut_text(piece)
+  expect_refused(tab, "{before}{replacement}{after else panic("the file has no such key")}")
+}
+
+test "another program's file isn't opened as an empty job" {
+  tab = open_tab("/")
+  tab.click("Padlock")
+  expect_refused(tab, `{"title":"My site","features":{"darkMode":true}}`)
+}
+
+test "a file opens with its keys in any order or spacing, and without those that came later" {
+  tab = open_tab("/")
+  saved = put_camera_away(tab)
+  var sorted = json.parse(saved).tree()
+  sorted.sort()
+  early = saved.replace(`,"is_lean":false`, "").replace(`,"is_separate":false`, "")
+  expect sorted.json() != saved and not early.contains("is_lean") and not early.contains("is_sep")
+
+  open_text(tab, each(saved, sorted.json(), json.pretty(saved), early))
+  expect_price(tab, "10 figures", "430.00")
+}
