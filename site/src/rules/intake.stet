@@ -48,6 +48,9 @@ pub fn read_file(text: Str) -> Job? {
     }
   }
 
+  // Every key in the file, at any depth, is one that a job has.
+  claim if result is some(job) { json.means_as_saved(json.unmarked(text), job) }
+
   job = try json.try_decode<Job>(text)
   if is_sound(job) { job } else { none }
 }
