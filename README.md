@@ -84,6 +84,12 @@ A saved file is named after as much of the title as fits in 200 bytes of UTF-8, 
 ".views.json". With a blank title it's "job.views.json". The cut is between Unicode characters, so
 it may part a letter from a separate accent. The title inside the file stays whole.
 
+A file is refused if it has a key, at any depth, that the page never writes there, and the open job
+stays. So is one with a value in a form that the page never writes, such as 8.0 for 8 or null for
+false. The order and spacing of keys don't matter, and a missing key takes its default if it has
+one, so files from earlier versions open. In a job that the browser already holds, unknown keys are
+skipped.
+
 ## Where the brief was silent
 
 What's said here about which figures are drawn is about the full set.
@@ -191,6 +197,7 @@ These are proved too.
   they were, and finding a numeral for a new one never overflows.
 - No file opens with a blank feature name, a newline in a name or the title, or a numeral of 10 or
   less.
+- No file opens with a key that a job doesn't have. That rests on Stet's own JSON reader.
 - If a job passes the page's check for files, the text that's saved for it reads back as that job.
   That the check passes every job that you can enter is only tested, and so is the download.
 - The name that the page gives a file has as much of the title as fits in 200 bytes, and no more.
@@ -236,6 +243,7 @@ On generated jobs:
 - That the labels of a sketch with 16 numerals stand apart on the sheet, and that each leader joins
   its own part. That goes by estimated sizes of type, and a few jobs are also measured in Chromium.
 - That the page shows the plan's captions, reasons, table of features, subtotals and total.
+- That a job's file is refused once any of its keys is misspelled, or any object in it gains one.
 - That giving each stray feature a partner ends a mismatch, and that mending a stored job makes it
   valid and changes nothing but its names and numerals.
 

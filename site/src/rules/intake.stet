@@ -51,7 +51,7 @@ pub fn read_file(text: Str) -> Job? {
   // Every key in the file, at any depth, is one that a job has.
   claim if result is some(job) { json.means_as_saved(json.unmarked(text), job) }
 
-  job = try json.try_decode<Job>(text)
+  job = json.decode_saved<Job>(text) catch _ { return none }
   if is_sound(job) { job } else { none }
 }
 
@@ -64,7 +64,10 @@ pub proof fn a_saved_file_opens(job: Job) {
 // An earlier version of the page opened unsound files, and kept them in the browser. That may be
 // someone's only copy, so it's mended and not refused.
 pub fn read_stored(text: Str) -> Job? {
-  claim if read_file(text) is some(job) { result == job }
+  // A sound job comes back as it is. Unlike a file, it may have unknown keys, which are skipped.
+  claim every job: Job {
+    if json.means(text, job) and is_sound(job) { result == job }
+  }
 
   job = try json.try_decode<Job>(text)
   if is_sound(job) { job } else { mended(job) }

@@ -74,3 +74,10 @@ test "a job's file doesn't open once any key in it is misspelled" (seed: u32) {
     expect read_file(damaged) is none
   }
 }
+
+test "a file may leave out every key that has a default" {
+  expect read_file(`{"title":"","features":{}}`) == Job()
+  lid = `{"numeral":12,"name":"lid","place":{"outside":["top",{"column":1,"row":1}]}}`
+  expect read_file(`{"title":"gadget","features":{"all":[LID]},"depth":{}}`.replace("LID", lid))
+    == job_with([outside("lid", :top)])
+}
