@@ -84,3 +84,34 @@ test "the table of features is printed whole, however long it is" {
   tab.set_printing(true)
   expect tab.count(css(".coverage tbody tr")) == 201
 }
+
+// No text on the page says where it's drawn, so this measures. A numeral comes first in its pair,
+// and the pair is in one piece, with nothing of another pair inside it.
+fn expect_numerals_beside_names(tab: BrowserTab, figure: Int) {
+  line = "li:nth-child({figure}) .shown"
+  pairs = tab.bounding_boxes(css("{line} > span"))
+  numerals = tab.bounding_boxes(css("{line} b"))
+  for at, pair in pairs {
+    expect (numerals[at].x - pair.x).abs() < 0.5
+    if at > 0 { expect pair.x > pairs[at - 1].x + pairs[at - 1].width + 8.0 }
+  }
+}
+
+test "Hebrew and Arabic names follow their own numerals, from left to right" {
+  set_time_limit(120s)
+  names = each(["מכסה", "ידית", "ציר"], ["غطاء", "مقبض", "مفصل"], ["מכסה", "ידית", "hinge"])
+  tab = open_tab("/")
+  tab.click("New")
+  tab.click("Sides")
+  for name in names {
+    tab.type("New feature", name)
+    tab.click("Add")
+  }
+
+  expect tab.is_visible("2 figures") and tab.texts(css(".total")) == ["80.00"]
+  for is_printing in [false, true] {
+    tab.set_printing(is_printing)
+    expect tab.texts(css(".shown")) == List.filled(2, "12 {names[0]} 14 {names[1]} 16 {names[2]}")
+    for figure in 1..=2 { expect_numerals_beside_names(tab, figure) }
+  }
+}
