@@ -125,6 +125,8 @@ What's said here about which figures are drawn is about the full set.
   as having an article, and has to be typed as "the A button".
 - **A caption has one space between words,** whatever was typed or pasted there, even a word
   processor's soft line break.
+- **Under a caption, each numeral is just left of its part's name,** in any script, and the name
+  reads in its own direction. A line breaks between pairs, unless one pair is too long for a line.
 - **If the stored job or rates can't be read,** the page says so, and shows the samples.
 - **An unsaved change to a feature** survives a visit to another step or side, though not a reload.
   It ends on Save or Cancel, when its feature is removed, when another job is opened, or when Undo,
@@ -262,6 +264,8 @@ On fixed jobs:
   test/page_breaks.mjs checks that on PDFs from Chromium.
 - That a file reaches the disk and opens as the same job, with long and odd titles.
   test/downloads.mjs checks that in Chromium.
+- That each numeral under a caption is beside its name, in a mix of scripts, on screen and in the
+  print styles. test/numerals.mjs measures that.
 
 ## The code
 

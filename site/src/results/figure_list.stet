@@ -41,7 +41,7 @@ view Entry(figure: Figure) {
       <p class="caption">{captions.caption(desk.job, desk.plan, figure)}</p>
       <p class="shown">
         for feature in desk.job.features.all if figure.view.shows(feature) {
-          <span><b>"{feature.numeral}"</b>" {feature.name} "</span>
+          <span><b>"{feature.numeral}"</b>" "<bdi>{feature.name}</bdi></span>" "
         }
       </p>
       if captions.remark(desk.job, desk.plan, figure) is some(remark) {
