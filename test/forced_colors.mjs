@@ -1,0 +1,80 @@
+#!/usr/bin/env node
+// Checks that what's chosen or taken can be seen in a high-contrast theme. A page test can't force
+// colors, so this has Chromium do it, and reads the pixels of its pictures.
+import assert from "node:assert/strict";
+import { click, inPage, send, showJob, withSite } from "./support/chromium.mjs";
+
+// These run in the page.
+function boxesOf(selector) {
+  return [...document.querySelectorAll(selector)].map((element) => {
+    const { x, y, width, height } = element.getBoundingClientRect();
+    return { label: element.ariaLabel ?? element.textContent, x, y, width, height };
+  });
+}
+
+function finishAnimations() {
+  for (const animation of document.getAnimations()) animation.finish();
+}
+
+// Returns the relative luminance of each pixel, row by row, as WCAG defines it.
+async function luminances(png) {
+  const image = await createImageBitmap(new Blob([Uint8Array.from(atob(png), (it) => it.charCodeAt(0))]));
+  const pen = new OffscreenCanvas(image.width, image.height).getContext("2d");
+  pen.drawImage(image, 0, 0);
+  const linear = (byte) => (byte <= 10 ? byte / 255 / 12.92 : ((byte / 255 + 0.055) / 1.055) ** 2.4);
+  const { data } = pen.getImageData(0, 0, image.width, image.height);
+  const pixel = (at) => 0.2126 * linear(data[at]) + 0.7152 * linear(data[at + 1]) + 0.0722 * linear(data[at + 2]);
+  return Array.from({ length: image.height }, (_, y) =>
+    Array.from({ length: image.width }, (_, x) => pixel(4 * (y * image.width + x))));
+}
+
+async function pictureOf({ x, y, width, height }) {
+  await inPage(finishAnimations);
+  const { data } = await send("Page.captureScreenshot", { clip: { x, y, width, height, scale: 1 } });
+  return inPage(luminances, data);
+}
+
+// WCAG asks for a contrast of 3 to 1 in whatever shows a control's state.
+const standsOut = (a, b) => (Math.max(a, b) + 0.05) / (Math.min(a, b) + 0.05) >= 3;
+
+// A spot looks chosen if it's filled, and taken if it has a dot.
+async function spotsAsSeen() {
+  const [form] = await inPage(boxesOf, "form:has(.grid)");
+  const picture = await pictureOf(form);
+  const paper = picture[8][8], seen = { chosen: [], taken: [] };
+  for (const spot of await inPage(boxesOf, ".grid input")) {
+    const row = picture[Math.round(spot.y + spot.height / 2 - form.y)];
+    const [fill, middle] = [0.2, 0.5].map((across) => row[Math.round(spot.x + spot.width * across - form.x)]);
+    if (standsOut(fill, paper)) seen.chosen.push(spot.label);
+    if (standsOut(middle, fill)) seen.taken.push(spot.label);
+  }
+
+  return seen;
+}
+
+async function checkSpots() {
+  const taken = ["front third, upper center", "middle third, upper center", "rear third, center"];
+  await click("Inside");
+  for (const chosen of ["middle third, center", "rear third, center"]) {
+    await click(chosen);
+    assert.deepEqual(await spotsAsSeen(), { chosen: [chosen], taken });
+  }
+
+  await click("Sides");
+  assert.deepEqual(await spotsAsSeen(), {
+    chosen: ["front, center"],
+    taken: ["front, upper center", "front, lower center"],
+  });
+}
+
+await withSite(async () => {
+  await send("Emulation.setDeviceMetricsOverride", { width: 1200, height: 1200, deviceScaleFactor: 1, mobile: false });
+  await inPage(showJob, null, 7);
+  for (const scheme of ["light", "dark"]) {
+    console.log(`Forcing ${scheme} colors.`);
+    await send("Emulation.setEmulatedMedia", {
+      features: [{ name: "forced-colors", value: "active" }, { name: "prefers-color-scheme", value: scheme }],
+    });
+    await checkSpots();
+  }
+});
