@@ -12,6 +12,14 @@ function boxesOf(selector) {
   });
 }
 
+// Takes a state away from a control, or gives it back, without telling the page.
+function setState(state, at, isOn) {
+  if (!isOn) window.control = document.querySelectorAll(state)[at];
+  if (state == "input:checked") control.checked = isOn;
+  else if (state == ".occupied") control.classList.toggle("occupied", isOn);
+  else control.setAttribute(state.match(/aria-\w+/)[0], isOn);
+}
+
 function finishAnimations() {
   for (const animation of document.getAnimations()) animation.finish();
 }
@@ -67,6 +75,23 @@ async function checkSpots() {
   });
 }
 
+// Whatever has a state, in any step, has to look plainly different without it.
+async function checkEveryState() {
+  for (const step of ["Object", "Sides", "Matches", "Inside", "Motion"]) {
+    await click(step);
+    for (const state of ["input:checked", ".occupied", "[aria-pressed=true]", "[aria-selected=true]"]) {
+      for (const [at, box] of (await inPage(boxesOf, state)).entries()) {
+        const on = (await pictureOf(box)).flat();
+        await inPage(setState, state, at, false);
+        const off = (await pictureOf(box)).flat();
+        await inPage(setState, state, at, true);
+        const changed = on.filter((pixel, index) => standsOut(pixel, off[index])).length;
+        assert(changed >= 25, `Under ${step}, "${box.label}" looks the same without ${state}.`);
+      }
+    }
+  }
+}
+
 await withSite(async () => {
   await send("Emulation.setDeviceMetricsOverride", { width: 1200, height: 1200, deviceScaleFactor: 1, mobile: false });
   await inPage(showJob, null, 7);
@@ -75,6 +100,7 @@ await withSite(async () => {
     await send("Emulation.setEmulatedMedia", {
       features: [{ name: "forced-colors", value: "active" }, { name: "prefers-color-scheme", value: scheme }],
     });
+    await checkEveryState();
     await checkSpots();
   }
 });
