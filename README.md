@@ -127,6 +127,8 @@ What's said here about which figures are drawn is about the full set.
   processor's soft line break.
 - **Under a caption, each numeral is just left of its part's name,** in any script, and the name
   reads in its own direction. A line breaks between pairs, unless one pair is too long for a line.
+- **With forced colors,** the chosen spot is filled with the theme's highlight, and a taken one has
+  a dot. The sketches keep their own colors.
 - **If the stored job or rates can't be read,** the page says so, and shows the samples.
 - **An unsaved change to a feature** survives a visit to another step or side, though not a reload.
   It ends on Save or Cancel, when its feature is removed, when another job is opened, or when Undo,
@@ -266,6 +268,8 @@ On fixed jobs:
   test/downloads.mjs checks that in Chromium.
 - That each numeral under a caption is beside its name, in a mix of scripts, on screen and in the
   print styles. test/numerals.mjs measures that.
+- That the spots, and the other controls in each step, show their state in Chromium's light and dark
+  forced colors. test/forced_colors.mjs reads that from pictures.
 
 ## The code
 

@@ -35,3 +35,16 @@ form {
 .grid input::before, .grid input::after { content: none; }
 .grid input:checked { --dot: var(--primary-foreground); background-color: var(--primary); }
 .grid input.occupied { background-image: radial-gradient(var(--dot) 3.5px, transparent 4.5px); }
+
+/* Forced colors would take these backgrounds away, so the spots use the theme's colors themselves. */
+@media (forced-colors: active) {
+  .grid input {
+    --dot: CanvasText;
+    forced-color-adjust: none;
+    border-color: CanvasText;
+    outline-color: CanvasText;
+    background-color: Canvas;
+  }
+
+  .grid input:checked { --dot: HighlightText; background-color: Highlight; }
+}
