@@ -1,7 +1,8 @@
 import json
 import test_tabs { BrowserTab, TabStorageArea, css, open_tab }
 import ./rules/captions { caption, reason }
-import ./rules/helpers { Answers, job_with, outside, small }
+import ./rules/helpers { Answers, inside, job_with, moving, outside, small }
+import ./rules/job { Job, Pair }
 import ./rules/plan { plan_for }
 import ./rules/quote { Rates }
 
@@ -57,6 +58,33 @@ test "a title that's pasted with a soft line break is copied on one line" {
   tab.click("Copy as text")
   expect tab.copied()?.lines()[2]
     == "FIG. 1 is a front, top and right side perspective view of the folding stool."
+}
+
+test "a title or a name that ends in a period gets no second one, on the page or as copied" {
+  parts = [moving(outside("lid", :front), :opens), inside("spring assy.", 1, 1, 1)]
+  tab = open_tab("/")
+  tab.store(:unsent, "job", json.encode(Job { ..job_with(parts), title: "table lamp." }))
+  tab.click("Lean set")
+  tab.click("Copy as text")
+  expect tab.is_visible("3 figures") and tab.texts(css(".total")) == ["145.00"]
+  captions = tab.texts(css(".caption"))
+  expect captions == [
+    "FIG. 1 is a front, top and right side perspective view of the table lamp.",
+    "FIG. 2 is a front elevation view of the table lamp. The broken lines show the lid open.",
+    "FIG. 3 is a sectional view taken along line 3–3 of FIG. 2, showing the spring assy.",
+  ]
+  expect tab.copied() is some(text) and text.contains("\n{captions.join("\n")}\n")
+  expect tab.value(css("#title")) == "table lamp."
+  expect tab.texts(css(".coverage tbody tr"))[1].starts_with("spring assy. 14 ")
+}
+
+test "a title keeps its period in the middle of a sentence" {
+  vents = job_with([outside("vent", :right), outside("vent", :left)])
+  job = Job { ..vents, title: "table lamp.", width: Pair { likeness: :mirrored } }
+  tab = open_tab("/")
+  tab.store(:unsent, "job", json.encode(job))
+  expect tab.texts(css(".caption"))[1]
+    == "FIG. 2 is a right side elevation view of the table lamp., the left side being a mirror image thereof."
 }
 
 test "every step fits a phone, even with a very long name" {
