@@ -183,6 +183,33 @@ test "the list reads the same, whatever is between the words that were typed" (a
   for gap in gaps { expect list_with_gap(job, gap) == plain }
 }
 
+// The list for this job, when its title and some of its names end in `ending`.
+fn list_with_ending(job: Job, ending: Str) -> Text {
+  features = job.features.all.map(feature => {
+    if feature.name.size % 2 == 0 {
+      Feature { ..feature, name: feature.name + ending }
+    } else {
+      feature
+    }
+  })
+
+  ended = Job { ..job, title: job.title + ending, features: Features.of(features) }
+  plans = plans_for(ended)
+  as_text(ended, if job.is_lean { plans.lean } else { plans.full })
+}
+
+// "§" marks where each ending goes, so "§." is an ending that closes a sentence.
+test "what was typed stays as it is, and a sentence only gains a period if it lacks one" (
+  seed: u32,
+  is_lean: Bool,
+) {
+  job = Job { ..loose_job(seed), is_lean }
+  marked = list_with_ending(job, "§")
+  for (typed, closing) in [(".", "."), (". ", "."), ("...", "..."), ("?", "?."), (".)", ".).")] {
+    expect list_with_ending(job, typed) == marked.replace("§.", closing).replace("§", typed.trim())
+  }
+}
+
 test "the client reads of every part that's hidden, tiny or moving" (answers: Answers) {
   job = answers.named_job()
   text = as_text(job, plan_for(job))
