@@ -125,6 +125,8 @@ What's said here about which figures are drawn is about the full set.
   as having an article, and has to be typed as "the A button".
 - **A caption has one space between words,** whatever was typed or pasted there, even a word
   processor's soft line break.
+- **A title or a name that ends in a period** gets no second one where it ends a sentence, and keeps
+  its own anywhere else. Only "." counts, so a period still follows "?", "…" or "。".
 - **Under a caption, each numeral is just left of its part's name,** in any script, and the name
   reads in its own direction. A line breaks between pairs, unless one pair is too long for a line.
 - **With forced colors,** the chosen spot is filled with the theme's highlight, and a taken one has
@@ -232,6 +234,7 @@ On generated jobs:
 
 - The words of the captions, the reasons and the copied list, against a second wording of them, and
   the remarks on sides. That no other kind of space or line break in a name changes the list.
+- That a period at the end of a title or a name is kept, and isn't doubled.
 - That no other set of as few cuts would take fewer figures.
 - That no moved view only repeats what others show.
 - The lean set against a model: its ties, the order of its figures, which side carries each section

@@ -42,7 +42,10 @@ pub fn caption(job: Job, plan: Plan, figure: Figure) -> Text {
     result.starts_with("FIG. {own} is a {corner_words(corner)} perspective view of ")
   }
 
-  "FIG. {figure.number} is {description(job, plan, figure)}.{broken_lines(job, plan, figure)}"
+  // The description may end with a title or a name that has a period of its own.
+  described = description(job, plan, figure)
+  period = if described.ends_with(".") { "" } else { "." }
+  "FIG. {figure.number} is {described}{period}{broken_lines(job, plan, figure)}"
 }
 
 fn broken_lines(job: Job, plan: Plan, figure: Figure) -> Text {
