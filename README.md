@@ -39,10 +39,6 @@ Where the ticket for the corner was silent:
 - If FIG. 1's card is picked when the corner changes, the box stays where it is until the card is
   picked again, as it does when Automatic turns.
 
-An open question for the owner: should the full set then leave out the opposite side, which FIG. 1
-does face? That would save the extra figures, but a front corner would cost the padlock its front
-view.
-
 ## The full set and the lean set
 
 At any step you can choose the full set or the lean set, and see each one's count and total. The

@@ -115,3 +115,9 @@ These are in addition to the eight above. The ones that could hurt most come fir
    index.html says "This page doesn't run from a file. Put it on a web server."
 7. **Do two tabs need to be safe at the same instant?** When a script added a feature in each of two
    tabs within 10 ms, one was often lost without a word. At 50 ms none was, so it's not a risk by hand.
+
+## 2027-01-08, the owner's answers
+
+The bug above has been fixed, and so have long titles, unknown keys and the spots in a high-contrast
+theme. Both matching sides stay in the full set when a chosen corner doesn't face one of them. The
+owner wants no change for the other questions.
