@@ -81,10 +81,9 @@ A saved file is named after as much of the title as fits in 200 bytes of UTF-8, 
 it may part a letter from a separate accent. The title inside the file stays whole.
 
 A file is refused if it has a key, at any depth, that the page never writes there, and the open job
-stays. So is one with a value in a form that the page never writes, such as 8.0 for 8 or null for
-false. The order and spacing of keys don't matter, and a missing key takes its default if it has
-one, so files from earlier versions open. In a job that the browser already holds, unknown keys are
-skipped.
+stays. So is one that has 8.0 for 8, or null for false or for an empty list. The order and spacing
+of keys don't matter, and a missing key takes its default if it has one, so files from earlier
+versions open. In a job that the browser already holds, unknown keys are skipped.
 
 ## Where the brief was silent
 

@@ -16,5 +16,7 @@ p { margin: 0; overflow-wrap: anywhere; }
 .caption, .reason { font: 1.05rem/1.45 var(--font-heading); }
 .remark { font-style: italic; }
 .shown, .remark { color: var(--muted-foreground); font-size: 0.8rem; }
-.shown span { display: inline-block; margin-inline-end: 0.6rem; }
 .shown b { color: var(--primary-text); }
+
+/* A block keeps a numeral on its name's line, and keeps in any direction mark that the name holds. */
+.shown span { display: inline-block; margin-inline-end: 0.6rem; }
