@@ -20,9 +20,12 @@ const profile = mkdtempSync(join(tmpdir(), "which-views-"));
 const chromium = spawn(
   process.env.CHROME_PATH ?? "chromium",
   ["--headless", "--no-sandbox", "--remote-debugging-pipe", `--user-data-dir=${profile}`],
-  { stdio: ["ignore", "ignore", "ignore", "pipe", "pipe"], timeout: 480_000 },
+  { stdio: ["ignore", "ignore", "pipe", "pipe", "pipe"], timeout: 480_000 },
 );
-const exited = once(chromium, "exit");
+
+// Its helpers can outlast it, and still write to the profile. Its stderr closes once they've all gone.
+chromium.stderr.resume();
+const exited = once(chromium, "close");
 
 // Chromium takes commands on one pipe, and answers on another. Each message ends with a zero byte.
 let lastId = 0, unread = "", session;
