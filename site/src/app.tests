@@ -1,5 +1,6 @@
 import json
 import test_tabs { BrowserTab, TabStorageArea, css, open_tab }
+import ./page_helpers { expect_list_to_be_copied, expect_price, tab_with }
 import ./rules/captions { caption, reason }
 import ./rules/helpers { Answers, inside, job_with, moving, outside, small }
 import ./rules/job { Job, Pair }
@@ -43,12 +44,7 @@ test "drawing a side anyway renumbers the figures after it, and can be taken bac
 }
 
 test "the copied list has the captions and the reasons that the page shows" {
-  tab = open_tab("/")
-  tab.click("Copy as text")
-  (captions, reasons) = (tab.texts(css(".caption")), tab.texts(css(".reason")))
-  expect tab.copied()
-    == "BRIEF DESCRIPTION OF THE DRAWINGS\n\n{captions.join("\n")}\n\n"
-      + "VIEWS LEFT OUT\n\n{reasons.join("\n")}\n"
+  expect_list_to_be_copied(open_tab("/"))
 }
 
 test "a title that's pasted with a soft line break is copied on one line" {
@@ -62,11 +58,10 @@ test "a title that's pasted with a soft line break is copied on one line" {
 
 test "a title or a name that ends in a period gets no second one, on the page or as copied" {
   parts = [moving(outside("lid", :front), :opens), inside("spring assy.", 1, 1, 1)]
-  tab = open_tab("/")
-  tab.store(:unsent, "job", json.encode(Job { ..job_with(parts), title: "table lamp." }))
+  tab = tab_with(Job { ..job_with(parts), title: "table lamp." })
   tab.click("Lean set")
   tab.click("Copy as text")
-  expect tab.is_visible("3 figures") and tab.texts(css(".total")) == ["145.00"]
+  expect_price(tab, "3 figures", "145.00")
   captions = tab.texts(css(".caption"))
   expect captions == [
     "FIG. 1 is a front, top and right side perspective view of the table lamp.",
@@ -81,8 +76,7 @@ test "a title or a name that ends in a period gets no second one, on the page or
 test "a title keeps its period in the middle of a sentence" {
   vents = job_with([outside("vent", :right), outside("vent", :left)])
   job = Job { ..vents, title: "table lamp.", width: Pair { likeness: :mirrored } }
-  tab = open_tab("/")
-  tab.store(:unsent, "job", json.encode(job))
+  tab = tab_with(job)
   expect tab.texts(css(".caption"))[1]
     == "FIG. 2 is a right side elevation view of the table lamp., the left side being a mirror image thereof."
 }
@@ -177,8 +171,7 @@ test "any job's page has its captions, reasons, features and price" (
   job = answers.named_job()
   plan = plan_for(job)
   figures = plan.figures.all
-  tab = open_tab("/")
-  tab.store(:unsent, "job", json.encode(job))
+  tab = tab_with(job)
   tab.store(:local, "rates", json.encode(rates))
 
   expect tab.texts(css(".tile:not(.left-out) b")) == figures.map(it => "FIG. {it.number}")
@@ -209,9 +202,8 @@ fn in_cents(price: Str) -> Int {
 test "four like screws share one enlarged view, which only claims to show one of them" {
   corners = [(0, 0), (2, 0), (0, 2), (2, 2)]
   job = job_with(corners.map(((column, row)) => small(outside("screw", :front, column, row))))
-  tab = open_tab("/")
-  tab.store(:unsent, "job", json.encode(job))
-  expect tab.is_visible("3 figures") and tab.texts(css(".total")) == ["110.00"]
+  tab = tab_with(job)
+  expect_price(tab, "3 figures", "110.00")
   expect tab.texts(css(".caption"))[2]
     == "FIG. 3 is an enlarged view of area A of FIG. 2, showing the screw."
   expect tab.texts(css(".remark")) == ["It also stands for 14, 16 and 18."]

@@ -1,5 +1,6 @@
 import json
 import test_tabs { BrowserTab, css, open_tab, wait }
+import ./page_helpers { open_text, store_job, store_text, stored_text }
 
 with test_tabs
 
@@ -38,7 +39,7 @@ test "two tabs share the job, and neither undoes or overwrites the other's work"
 
 test "a job with a blank name that the browser already holds is mended, and can be changed" {
   tab = open_tab("/")
-  tab.store(:unsent, "job", json.encode(examples.padlock()).replace("keyway", ""))
+  store_text(tab, json.encode(examples.padlock()).replace("keyway", ""))
   tab.reload()
   tab.click("Draw anyway: rear")
   expect tab.texts(css(".caption")).last()
@@ -47,7 +48,7 @@ test "a job with a blank name that the browser already holds is mended, and can 
 
 test "a job that the browser already holds opens even if it has an unknown key" {
   tab = open_tab("/")
-  tab.store(:unsent, "job", json.encode(examples.padlock()).replace(`"row"`, `"note":"x","row"`))
+  store_text(tab, json.encode(examples.padlock()).replace(`"row"`, `"note":"x","row"`))
   tab.reload()
   expect tab.value(css("#title")) == "padlock" and tab.is_visible("8 figures")
   expect tab.count(css(".alert")) == 0
@@ -61,14 +62,13 @@ test "a name that's pasted with a line break stays on one line" {
   expect tab.texts(css(".caption"))[0].ends_with("of the folding stool.")
 }
 
-// A tab that's frozen in the background doesn't hear what the others save.
 test "a tab that has missed another's work doesn't undo, redo or write over it" {
   tab = open_tab("/")
   tab.click("Draw anyway: rear")
   tab.type(css("#title"), "sharpener")
   tab.click("Undo")
   newer = Job { ..examples.sharpener(), title: "mill" }
-  tab.store(:unsent, "job", json.encode(newer), is_heard: false)
+  store_job(tab, newer, is_heard: false)
   tab.click(each("Undo", "Redo", "Draw anyway: bottom"))
   tab.reload()
   expect tab.value(css("#title")) == "mill"
@@ -77,14 +77,14 @@ test "a tab that has missed another's work doesn't undo, redo or write over it" 
 test "an answer about one job's vent doesn't replace the shackle of the job that followed it" {
   tab = open_tab("/")
   tab.click("Motion")
-  tab.store(:unsent, "job", json.encode(examples.padlock()), is_heard: false)
+  store_job(tab, examples.padlock(), is_heard: false)
   tab.type("How vent 16 moves", "Turns")
   expect tab.is_visible("How shackle 16 moves")
 }
 
 test "New doesn't replace someone's own work unasked, just because this tab shows an example" {
   tab = open_tab("/")
-  tab.store(:unsent, "job", json.encode(Job { ..Job(), title: "stool" }), is_heard: false)
+  store_job(tab, Job { ..Job(), title: "stool" }, is_heard: false)
   tab.click("New")
   expect tab.value(css("#title")) == "stool"
 }
@@ -100,7 +100,6 @@ fn give_answer(tab: BrowserTab, answer: Answer, meanwhile: fn()) {
     }
     :partner => tab.click("The right and left sides are identical")
     :tick => tab.click("Lean set")
-    :open_file => tab.add_file("bare.json", "application/json", json.encode(Job()).bytes)
     else => {}
   }
 
@@ -120,7 +119,7 @@ fn give_answer(tab: BrowserTab, answer: Answer, meanwhile: fn()) {
     :lean_set => tab.click("Lean set")
     :start_blank => tab.click("New")
     :open_example => tab.click("Instant camera")
-    :open_file => tab.type(css("input[type=file]"), "bare.json")
+    :open_file => open_text(tab, json.encode(Job()))
   }
 }
 
@@ -144,19 +143,19 @@ table Answer   | step: Str {
 }
 
 test "an answer only ever changes the job that the person was looking at" {
-  unseen = json.encode(Job { ..examples.padlock(), title: "bicycle lock" })
+  unseen = Job { ..examples.padlock(), title: "bicycle lock" }
   tab = open_tab("/")
-  give_answer(tab, each(Answer.all), () => tab.store(:unsent, "job", unseen, is_heard: false))
-  expect tab.stored(:unsent, "job") == unseen
+  give_answer(tab, each(Answer.all), () => store_job(tab, unseen, is_heard: false))
+  expect stored_text(tab) == json.encode(unseen)
   expect tab.texts(css(".caption"))[0].ends_with("of the bicycle lock.")
   expect tab.is_visible("Another tab has changed the job. Look it over, and try again.")
 }
 
 test "what was typed in a tab that was out of date is still there to try again" {
-  newer = json.encode(Job { ..examples.sharpener(), title: "mill" })
+  newer = Job { ..examples.sharpener(), title: "mill" }
   (answer, button, name) = each((Answer.add, "Add", "the fan"), (:rename, "Save", "the engine"))
   tab = open_tab("/")
-  give_answer(tab, answer, () => tab.store(:unsent, "job", newer, is_heard: false))
+  give_answer(tab, answer, () => store_job(tab, newer, is_heard: false))
   wait(1s)
   tab.click(button)
   expect tab.has_text(css(".caption"), name) and tab.has_text(css(".caption"), "the mill")
@@ -165,13 +164,13 @@ test "what was typed in a tab that was out of date is still there to try again" 
 test "each of those answers is taken if the job is still the one that's shown" {
   tab = open_tab("/")
   var before: Text? = none
-  give_answer(tab, each(Answer.all), () => before = tab.stored(:unsent, "job"))
-  expect tab.stored(:unsent, "job") != before
+  give_answer(tab, each(Answer.all), () => before = stored_text(tab))
+  expect stored_text(tab) != before
 }
 
 test "a stored job that can't be read isn't swapped for the example without a word" {
   tab = open_tab("/")
-  tab.store(:unsent, "job", json.encode(examples.padlock()).first_bytes(100))
+  store_text(tab, json.encode(examples.padlock()).first_bytes(100))
   tab.reload()
   expect tab.has_text(css("main"), "The job that this browser kept couldn't be read")
 }

@@ -1,14 +1,11 @@
-import json
 import test_tabs { BrowserTab, css, open_tab }
+import ./page_helpers { expect_list_to_be_copied, offers, open_text, tab_with }
 import ./rules/captions { caption, reason }
 import ./rules/helpers { button_box, loose_job }
-import ./rules/intake { write_file }
 import ./rules/job { Job }
 import ./rules/lean { plans_for }
 
 with test_tabs
-
-fn offers(tab: BrowserTab) -> List<Text> { tab.texts(css(".masthead small")) }
 
 fn chosen(tab: BrowserTab) -> List<Text> { tab.texts(css(".masthead [aria-pressed=true]")) }
 
@@ -54,10 +51,7 @@ test "the sketches, the list, the reasons, the table, the price and the copy fol
   expect reasons[2] == "The top is shown in FIG. 1."
   expect tab.texts(css(".coverage tbody tr"))[4] == "ready light 20 Top, lower center FIG. 1"
   expect tab.texts(css(".subtotal, .total")) == ["215.00", "120.00", "65.00", "0.00", "30.00"]
-  tab.click("Copy as text")
-  expect tab.copied()
-    == "BRIEF DESCRIPTION OF THE DRAWINGS\n\n{captions.join("\n")}\n\n"
-      + "VIEWS LEFT OUT\n\n{reasons.join("\n")}\n"
+  expect_list_to_be_copied(tab)
 }
 
 test "a side that's drawn anyway can take another's place, and each choice is undone in turn" {
@@ -98,8 +92,7 @@ test "the lean camera keeps both of the sides that don't match" {
 }
 
 test "a second perspective has a card of its own, at the outside rate" {
-  tab = open_tab("/")
-  tab.store(:unsent, "job", write_file(button_box()))
+  tab = tab_with(button_box())
   tab.click("Lean set")
   expect offers(tab) == ["6 figures for 230.00", "2 figures for 80.00"]
   expect tab.texts(css(".tile:nth-of-type(2) text")) == ["14", "18"]
@@ -113,14 +106,13 @@ const old_file = `{"title":"tin","features":{"all":[{"numeral":12,"name":"lid","
 
 test "a new job, an example and an old file start as the full set" {
   tab = open_tab("/")
-  tab.add_file("old.json", "application/json", old_file.bytes)
   tab.click("Lean set")
   (button, full) = each(
     ("New", "1 figure for 40.00"),
     ("Padlock", "8 figures for 325.00"),
     ("Open", "3 figures for 115.00"),
   )
-  if button == "Open" { tab.type(css("input[type=file]"), "old.json") } else { tab.click(button) }
+  if button == "Open" { open_text(tab, old_file) } else { tab.click(button) }
   tab.click("Replace")
   expect chosen(tab) == ["Full set {full}"]
 }
@@ -128,8 +120,7 @@ test "a new job, an example and an old file start as the full set" {
 test "a lean job's page has that set's captions, reasons and features" {
   job = Job { ..loose_job(u32(each(0..20))), is_lean: true }
   lean = plans_for(job).lean
-  tab = open_tab("/")
-  tab.store(:unsent, "job", json.encode(job))
+  tab = tab_with(job)
   expect tab.texts(css(".caption")) == lean.figures.all.map(it => caption(job, lean, it))
   expect tab.texts(css(".reason")) == lean.omissions.map(it => reason(lean, it))
   expect broken_lines(tab) == lean.figures.all.map(figure => match figure.view {

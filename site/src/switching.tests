@@ -1,5 +1,6 @@
 import json
 import test_tabs { BrowserTab, css, open_tab, wait }
+import ./page_helpers { expect_price, open_text, save_text }
 
 with test_tabs
 
@@ -52,16 +53,10 @@ test "a saved file opens as the same job" {
   tab = open_tab("/")
   tab.click("Instant camera")
   captions = tab.texts(css(".caption"))
-  tab.click("Save file")
-  tab.add_file("camera.json", "application/json", tab.downloads()[0].body)
+  saved = save_text(tab)
   tab.click("New")
-  tab.type(css("input[type=file]"), "camera.json")
+  open_text(tab, saved)
   expect tab.texts(css(".caption")) == captions
-}
-
-fn open_text(tab: BrowserTab, text: Str) {
-  tab.add_file("job.json", "application/json", text.bytes)
-  tab.type(css("input[type=file]"), "job.json")
 }
 
 test "a long title is cut short in the file's name, and stays whole in the file" {
@@ -69,11 +64,11 @@ test "a long title is cut short in the file's name, and stays whole in the file"
   tab = open_tab("/")
   tab.click("New")
   tab.paste(css("#title"), letter.repeat(typed))
-  tab.click("Save file")
+  saved = save_text(tab)
   expect tab.downloads().map(it => it.name) == ["{letter.repeat(kept)}.views.json"]
   tab.click("Padlock")
   tab.click("Replace")
-  open_text(tab, tab.downloads()[0].text())
+  open_text(tab, saved)
   expect tab.value(css("#title")) == letter.repeat(typed)
 }
 
@@ -87,8 +82,7 @@ test "a file is named after a short title, or else is called job" {
 
 test "a file that isn't a job changes nothing" {
   tab = open_tab("/")
-  tab.add_file("other.json", "application/json", each("\{}", "", `{"title":"x"}`).bytes)
-  tab.type(css("input[type=file]"), "other.json")
+  open_text(tab, each("\{}", "", `{"title":"x"}`))
   expect tab.is_visible("That isn't a job that was saved from this page.")
   expect tab.is_visible("7 figures")
 }
@@ -126,16 +120,12 @@ test "a file is refused if it holds what the forms wouldn't give" {
   expect tab.value(css("#title")) == "padlock"
 }
 
-fn expect_price(tab: BrowserTab, figures: Str, total: Str) {
-  expect tab.is_visible(figures) and tab.texts(css(".total")) == [total]
-}
-
 // Saves the instant camera and opens the padlock. Returns the text of the camera's file.
 fn put_camera_away(tab: BrowserTab) -> Text {
   tab.click("Instant camera")
-  tab.click("Save file")
+  saved = save_text(tab)
   tab.click("Padlock")
-  tab.downloads()[0].text()
+  saved
 }
 
 fn expect_refused(tab: BrowserTab, text: Str) {

@@ -1,7 +1,7 @@
 import test_tabs { BrowserTab, css, open_tab, role, wait }
+import ../page_helpers { tab_with }
 import ../rules/box { Axis }
 import ../rules/helpers { job_with, outside, small }
-import ../rules/intake { write_file }
 
 with test_tabs
 
@@ -72,8 +72,7 @@ test "two parts in each of two neighboring spots have four numerals that stand a
   set_time_limit(120s)
   parts = [("knob", 0), ("lamp", 0), ("dial", 1), ("jack", 1)]
   job = job_with(parts.map(((name, column)) => outside(name, :front, column, 0)))
-  tab = open_tab("/")
-  tab.store(:unsent, "job", write_file(job))
+  tab = tab_with(job)
   expect tab.is_visible("2 figures")
   for figure in [1, 2] { expect_labels_apart(tab, figure, 4) }
 }
@@ -82,8 +81,7 @@ test "so do 16 in one spot and its area's letter, with each proportion at either
   set_time_limit(120s)
   var job = job_with(List.filled(16, small(outside("pin", :front, 0, 0))))
   for axis in Axis.all { job.pair(axis).distance = each(4, 10) }
-  tab = open_tab("/")
-  tab.store(:unsent, "job", write_file(job))
+  tab = tab_with(job)
   expect tab.is_visible("3 figures")
   for (figure, count) in [(1, 16), (2, 17), (3, 16)] { expect_labels_apart(tab, figure, count) }
 }

@@ -1,10 +1,11 @@
 import random
 import test_tabs { BrowserTab, css, open_tab, role, wait }
+import ../page_helpers { store_job, stored_text }
 import ../rules/box { Side }
 import ../rules/examples
 import ../rules/features { Feature }
 import ../rules/helpers { outside, small }
-import ../rules/intake { read_file, write_file }
+import ../rules/intake { read_file }
 import ../rules/job { Job }
 import ../rules/wording { capitalized }
 
@@ -51,7 +52,7 @@ fn shuffled_acts(seed: Int) -> List<Act> {
 data Typed { changes: Map<Int, Text> = Map(), new_names: List<Text> = [] }
 
 fn stored_job(tab: BrowserTab) -> Job {
-  text = tab.stored(:unsent, "job") else return examples.sharpener()
+  text = stored_text(tab) else return examples.sharpener()
   read_file(text) else panic("the page stored a job that it can't read")
 }
 
@@ -99,7 +100,7 @@ fn perform(tab: BrowserTab, edit typed: Typed, act: Act) {
     :change_in_another_tab(part) => if feature_of(before, part.numeral) is some(feature) {
       var newer = copy before
       newer.features.update(Feature { ..feature, is_small: not feature.is_small })
-      tab.store(:unsent, "job", write_file(newer))
+      store_job(tab, newer)
     }
     :mend_a_match => {
       tab.click("Matches")

@@ -1,7 +1,7 @@
 import test_tabs { css, open_tab }
+import ../page_helpers { tab_with }
 import ../rules/box { Side }
 import ../rules/helpers { job_with, outside }
-import ../rules/intake { write_file }
 
 with test_tabs
 
@@ -87,8 +87,7 @@ test "every warning gives the feature's own side, and then its partner's place" 
   (name, subject) = each(("pin", "The pin"), ("a pin", "A pin"))
   var job = job_with([outside(name, side, 0, 0)])
   job.pair(side.axis).likeness = likeness
-  tab = open_tab("/")
-  tab.store(:unsent, "job", write_file(job))
+  tab = tab_with(job)
   tab.click("Matches")
 
   (own, mirrored, identical) = stray_words(side)

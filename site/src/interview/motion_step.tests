@@ -1,12 +1,10 @@
 import test_tabs { BrowserTab, css, open_tab }
+import ../page_helpers { offers, open_text, save_text, tab_with }
 import ../rules/helpers { button_box, job_with, moving, outside }
-import ../rules/intake { write_file }
 
 with test_tabs
 
 const shackle = "Separate figure for shackle 16"
-
-fn offers(tab: BrowserTab) -> List<Text> { tab.texts(css(".masthead small")) }
 
 fn lean_padlock() -> BrowserTab {
   tab = open_tab("/")
@@ -48,11 +46,10 @@ test "the choice and the tick outlast a reload, and are saved in the file" {
   tab = lean_padlock()
   tab.click(shackle)
   if each(false, true) {
-    tab.click("Save file")
-    tab.add_file("padlock.json", "application/json", tab.downloads()[0].body)
+    saved = save_text(tab)
     tab.click("New")
     tab.click("Replace")
-    tab.type(css("input[type=file]"), "padlock.json")
+    open_text(tab, saved)
   } else {
     tab.reload()
   }
@@ -89,8 +86,7 @@ test "an unsaved change survives a tick, and saving it doesn't bring back one th
 }
 
 test "a tick on a mirror image counts for its partner, and the sides still match" {
-  tab = open_tab("/")
-  tab.store(:unsent, "job", write_file(button_box()))
+  tab = tab_with(button_box())
   for button in ["Lean set", "Motion", "Separate figure for button 16"] { tab.click(button) }
   expect offers(tab) == ["6 figures for 230.00", "4 figures for 155.00"]
   expect tab.texts(css(".caption")) == [
@@ -108,8 +104,7 @@ test "a fourth motion on one side crowds the broken lines out of FIG. 1" {
     moving(outside("flap", :front, 2, 0), :opens),
     outside("tray", :front, 1, 2),
   ])
-  tab = open_tab("/")
-  tab.store(:unsent, "job", write_file(job))
+  tab = tab_with(job)
   for button in ["Lean set", "Motion"] { tab.click(button) }
   expect offers(tab)[1] == "1 figure for 40.00"
   expect tab.texts(css(".caption"))[0]

@@ -1,8 +1,8 @@
 import test_tabs { BrowserTab, css, open_tab, wait }
+import ../page_helpers { offers, open_text, save_text, store_job, tab_with }
 import ../rules/box { Side }
 import ../rules/features { Features }
 import ../rules/helpers { job_with, moving, outside }
-import ../rules/intake { write_file }
 import ../rules/job { Job }
 
 with test_tabs
@@ -10,8 +10,6 @@ with test_tabs
 const choice = "FIG. 1 is taken from"
 
 fn chosen(tab: BrowserTab) -> List<Text> { tab.texts(css("#interview option:checked")) }
-
-fn offers(tab: BrowserTab) -> List<Text> { tab.texts(css(".masthead small")) }
 
 fn captions(tab: BrowserTab) -> List<Text> { tab.texts(css(".caption")) }
 
@@ -67,8 +65,7 @@ test "from the rear, the lean camera keeps its front in place of its rear" {
 
 test "a corner can save the second perspective or move it, and each choice is undone in turn" {
   parts = [outside("socket", :rear), moving(outside("battery", :bottom), :detaches)]
-  tab = open_tab("/")
-  tab.store(:unsent, "job", write_file(Job { ..Job(), features: Features.of(parts) }))
+  tab = tab_with(Job { ..Job(), features: Features.of(parts) })
   expect offers(tab) == ["4 figures for 155.00", "2 figures for 80.00"]
   tab.click("Lean set")
 
@@ -130,8 +127,7 @@ test "from the right, the table still has a figure for the sharpener's left vent
 
 test "in either set, the choice, the caption, the sketch and the box have the same three sides" {
   sides = Side.all.map(side => outside("pip", side))
-  tab = open_tab("/")
-  tab.store(:unsent, "job", write_file(Job { ..job_with(sides), is_lean: each(false, true) }))
+  tab = tab_with(Job { ..job_with(sides), is_lean: each(false, true) })
   for words in tab.texts(css("#interview option"))[1..] {
     tab.type(choice, words)
     tab.click("FIG. 1 Perspective")
@@ -161,11 +157,10 @@ test "the corner lasts through another answer, and a reload or a file" {
   if each(true, false) {
     tab.reload()
   } else {
-    tab.click("Save file")
-    tab.add_file("camera.json", "application/json", tab.downloads()[0].body)
+    saved = save_text(tab)
     tab.click("New")
     tab.click("Replace")
-    tab.type(css("input[type=file]"), "camera.json")
+    open_text(tab, saved)
   }
 
   expect chosen(tab) == ["Rear, top and left side"]
@@ -178,16 +173,15 @@ const old_file = `{"title":"tin","features":{"all":[{"numeral":12,"name":"lid","
 
 test "an example, a new job and an old file start as Automatic" {
   tab = camera_from_the_rear()
-  tab.add_file("old.json", "application/json", old_file.bytes)
   (button, title) = each(("Padlock", "padlock"), ("Start with a bare box", ""), ("Open", "tin"))
-  if button == "Open" { tab.type(css("input[type=file]"), "old.json") } else { tab.click(button) }
+  if button == "Open" { open_text(tab, old_file) } else { tab.click(button) }
   tab.click("Replace")
   expect tab.value(css("#title")) == title and chosen(tab) == ["Automatic"]
 }
 
 test "a choice that a tab turns down, for being out of date, isn't left showing" {
   tab = open_tab("/")
-  tab.store(:unsent, "job", write_file(examples.padlock()), is_heard: false)
+  store_job(tab, examples.padlock(), is_heard: false)
   tab.type(choice, "Rear, top and left side")
   expect tab.value(css("#title")) == "padlock" and chosen(tab) == ["Automatic"]
 }

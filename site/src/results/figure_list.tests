@@ -1,6 +1,6 @@
 import test_tabs { BrowserTab, css, open_tab }
+import ../page_helpers { expect_price, tab_with }
 import ../rules/helpers { job_with, outside }
-import ../rules/intake { write_file }
 
 with test_tabs
 
@@ -78,9 +78,8 @@ test "nothing runs off the edge of the paper, even with a very long name" {
 
 test "the table of features is printed whole, however long it is" {
   set_time_limit(120s)
-  tab = open_tab("/")
   job = job_with(List.filled(201, outside("rivet", :front)))
-  tab.store(:unsent, "job", write_file(job))
+  tab = tab_with(job)
   tab.set_printing(true)
   expect tab.count(css(".coverage tbody tr")) == 201
 }
@@ -108,7 +107,7 @@ test "Hebrew and Arabic names follow their own numerals, from left to right" {
     tab.click("Add")
   }
 
-  expect tab.is_visible("2 figures") and tab.texts(css(".total")) == ["80.00"]
+  expect_price(tab, "2 figures", "80.00")
   for is_printing in [false, true] {
     tab.set_printing(is_printing)
     expect tab.texts(css(".shown")) == List.filled(2, "12 {names[0]} 14 {names[1]} 16 {names[2]}")
