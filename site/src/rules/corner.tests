@@ -2,14 +2,10 @@
 import ./box { Corner, Side }
 import ./captions { as_text, caption, remark }
 import ./examples
-import ./helpers { button_box, loose_job }
+import ./helpers { button_box, loose_job, remarks_of }
 import ./job { Job }
 import ./lean { plans_for }
-import ./plan { Plan, plan_for }
-
-fn remarks_of(job: Job, plan: Plan) -> List<Text> {
-  plan.figures.all.filter_map(figure => remark(job, plan, figure))
-}
+import ./plan { plan_for }
 
 test "FIG. 1 is from the chosen corner in both sets, has no remark, and loses no feature" (
   seed: u32,

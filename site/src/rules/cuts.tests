@@ -31,27 +31,13 @@ test "one added side marks two cuts if it can" {
   expect marking_sides(cuts, [:bottom]) == []
 }
 
-// Tries all 512 sets of planes, with a bit for each plane.
-fn fewest_cuts(cells: [Cell]) -> Int {
-  var fewest = 9
-  for bits in 0..512 {
-    is_cut = List.filled_by(9, bit => (bits >> bit) % 2 == 1)
-    if cells.all(cell => is_cut[cell.across] or is_cut[3 + cell.down] or is_cut[6 + cell.back]) {
-      fewest = min(fewest, is_cut.count(it => it))
-    }
-  }
-
-  fewest
-}
-
-test "no smaller set of cuts exposes everything" (parts: List<(Cell, Bool)>, drawn: List<Side>) {
-  features = parts.map(((cell, moves)) => Feature {
+// Each part is a cell, and whether what's there moves.
+fn hidden_features(parts: [(Cell, Bool)]) -> List<Feature> {
+  parts.map(((cell, moves)) => Feature {
     name: "part",
     place: :inside(cell),
     motion: if moves { :turns } else { none },
   })
-
-  expect choose_cuts(features, drawn).size == fewest_cuts(parts.map(part => part.0))
 }
 
 // Whether a set of planes, with a bit for each, passes through all of these parts.
@@ -64,6 +50,20 @@ fn reaches(bits: Int, parts: [(Cell, Bool)]) -> Bool {
 fn has_bit(bits: Int, bit: Int) -> Bool { (bits >> bit) % 2 == 1 }
 
 fn size_of(bits: Int) -> Int { List.filled_by(9, bit => has_bit(bits, bit)).count(it => it) }
+
+// Tries all 512 sets of planes.
+fn fewest_cuts(parts: [(Cell, Bool)]) -> Int {
+  var fewest = 9
+  for bits in 0..512 {
+    if reaches(bits, parts) { fewest = min(fewest, size_of(bits)) }
+  }
+
+  fewest
+}
+
+test "no smaller set of cuts exposes everything" (parts: List<(Cell, Bool)>, drawn: List<Side>) {
+  expect choose_cuts(hidden_features(parts), drawn).size == fewest_cuts(parts)
+}
 
 // The fewest moved views and extra sides that go with a set of planes.
 fn fewest_extras(bits: Int, parts: [(Cell, Bool)], drawn: [Side]) -> Int {
@@ -84,13 +84,7 @@ fn fewest_extras(bits: Int, parts: [(Cell, Bool)], drawn: [Side]) -> Int {
 
 test "no other set of as few cuts takes fewer figures" (parts: List<(Cell, Bool)>, side: Side?) {
   drawn = Side.all.filter(it => it == side)
-  hidden = parts.map(((cell, moves)) => Feature {
-    name: "part",
-    place: :inside(cell),
-    motion: if moves { :turns } else { none },
-  })
-
-  cuts = fewest_cuts(parts.map(part => part.0))
+  cuts = fewest_cuts(parts)
   var extras = 9
   for bits in 0..512 {
     if size_of(bits) == cuts and reaches(bits, parts) {
@@ -98,6 +92,6 @@ test "no other set of as few cuts takes fewer figures" (parts: List<(Cell, Bool)
     }
   }
 
-  job = Job { ..job_with(hidden), requested: drawn }
+  job = Job { ..job_with(hidden_features(parts)), requested: drawn }
   expect plan_for(job).figures.all.size == 1 + drawn.size + cuts + extras
 }

@@ -1,7 +1,9 @@
 import random
 import ./box { Cell, Corner, Side, Spot, Third, all_spots, thirds }
+import ./captions { remark }
 import ./features { Feature, Features, Motion }
 import ./job { Job, Pair }
+import ./plan { Plan }
 import ./symmetry { Likeness }
 
 pub fn outside(name: Str, side: Side, column: Third = 1, row: Third = 1) -> Feature {
@@ -123,4 +125,8 @@ pub fn loose_job(seed: u32) -> Job {
 
   job.corner = Corner.all.get(rng.below(16))
   job
+}
+
+pub fn remarks_of(job: Job, plan: Plan) -> List<Text> {
+  plan.figures.all.filter_map(figure => remark(job, plan, figure))
 }

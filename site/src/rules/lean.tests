@@ -1,16 +1,12 @@
 import ./box { thirds }
 import ./captions { caption, reason, remark }
 import ./examples
-import ./helpers { Answers, inside, job_with, moving, outside, small, ticked, turning }
+import ./helpers { Answers, inside, job_with, moving, outside, remarks_of, small, ticked, turning }
 import ./job { Pair }
 
 fn captions_of(job: Job) -> List<Text> {
   lean = plans_for(job).lean
   lean.figures.all.map(figure => caption(job, lean, figure))
-}
-
-fn remarks_of(job: Job, plan: Plan) -> List<Text> {
-  plan.figures.all.filter_map(figure => remark(job, plan, figure))
 }
 
 fn moved_views(job: Job) -> Int {
