@@ -54,14 +54,6 @@ test "a job that the browser already holds opens even if it has an unknown key" 
   expect tab.count(css(".alert")) == 0
 }
 
-test "a name that's pasted with a line break stays on one line" {
-  tab = open_tab("/")
-  tab.click("New")
-  tab.paste(css("#title"), "folding\nstool")
-  expect tab.value(css("#title")) == "folding stool"
-  expect tab.texts(css(".caption"))[0].ends_with("of the folding stool.")
-}
-
 test "a tab that has missed another's work doesn't undo, redo or write over it" {
   tab = open_tab("/")
   tab.click("Draw anyway: rear")

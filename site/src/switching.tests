@@ -39,16 +39,6 @@ test "the warning doesn't promise an Undo that another tab would take away" {
   expect first.is_disabled("Undo")
 }
 
-test "a slider reshapes the box, and its moves are undone together" {
-  tab = open_tab("/")
-  front = css(".tile:nth-of-type(2) .ink-body")
-  tab.type("Width", "6")
-  tab.type("Width", "4")
-  expect tab.attribute(front, "points") == "-26.5,-53.0 26.5,-53.0 26.5,53.0 -26.5,53.0 -26.5,-53.0"
-  tab.click("Undo")
-  expect tab.value("Width") == "7" and tab.is_disabled("Undo")
-}
-
 test "a saved file opens as the same job" {
   tab = open_tab("/")
   tab.click("Instant camera")

@@ -46,6 +46,15 @@ test "picking a view turns the box to it and explains it, until it's picked agai
   expect tab.count(css(".ink-lit")) == 0
 }
 
+test "a picked figure is let go when an answer removes it" {
+  tab = open_tab("/")
+  tab.click("FIG. 7 Enlarged detail")
+  expect tab.count(css(".ink-lit")) == 1
+  tab.click("Inside")
+  tab.click("Remove stop switch 24")
+  expect tab.count(css(".ink-lit")) == 0
+}
+
 test "the box turns while it's dragged, and not afterward" {
   tab = open_tab("/")
   tab.point_at(role(:img, "The box"), -50, 0)

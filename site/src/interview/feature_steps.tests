@@ -66,15 +66,6 @@ test "a change that's canceled is forgotten" {
   expect tab.value("Name") == "motor"
 }
 
-test "a picked figure is let go when an answer removes it" {
-  tab = open_tab("/")
-  tab.click("FIG. 7 Enlarged detail")
-  expect tab.count(css(".ink-lit")) == 1
-  tab.click("Inside")
-  tab.click("Remove stop switch 24")
-  expect tab.count(css(".ink-lit")) == 0
-}
-
 test "each square of a grid stands for the place that it looks like" {
   tab = open_tab("/")
   third_square = css(".where > :last-child input:nth-of-type(3)")

@@ -13,6 +13,24 @@ fn chosen(tab: BrowserTab) -> List<Text> { tab.texts(css("#interview option:chec
 
 fn captions(tab: BrowserTab) -> List<Text> { tab.texts(css(".caption")) }
 
+test "a name that's pasted with a line break stays on one line" {
+  tab = open_tab("/")
+  tab.click("New")
+  tab.paste(css("#title"), "folding\nstool")
+  expect tab.value(css("#title")) == "folding stool"
+  expect tab.texts(css(".caption"))[0].ends_with("of the folding stool.")
+}
+
+test "a slider reshapes the box, and its moves are undone together" {
+  tab = open_tab("/")
+  front = css(".tile:nth-of-type(2) .ink-body")
+  tab.type("Width", "6")
+  tab.type("Width", "4")
+  expect tab.attribute(front, "points") == "-26.5,-53.0 26.5,-53.0 26.5,53.0 -26.5,53.0 -26.5,-53.0"
+  tab.click("Undo")
+  expect tab.value("Width") == "7" and tab.is_disabled("Undo")
+}
+
 test "the choice offers Automatic, and then the eight corners" {
   expect open_tab("/").texts(css("#interview option")) == [
     "Automatic",

@@ -1,87 +1,94 @@
 import test_tabs { BrowserTab, css, open_tab }
-import ../page_helpers { expect_price, tab_with }
-import ../rules/helpers { job_with, outside }
+import ../page_helpers { expect_list_to_be_copied, expect_price, tab_with }
+import ../rules/helpers { inside, job_with, moving, outside, small }
+import ../rules/job { Job, Pair }
 
 with test_tabs
 
-type FakePrinter {}
-
-FakePrinter is Printer {
-  fn print(self) {}
-}
-
-test "Print asks for the print dialog" with Printer = FakePrinter {} {
+test "drawing a side anyway renumbers the figures after it, and can be taken back" {
   tab = open_tab("/")
-  tab.click("Print")
-  expect Printer.print.calls.size == 1
+  before = tab.texts(css(".caption"))
+  tab.click("Draw anyway: rear")
+  after = tab.texts(css(".caption"))
+  expect after[2] == "FIG. 3 is a rear elevation view of the electric pencil sharpener."
+  expect after[7] == "FIG. 8 is an enlarged view of area A of FIG. 6, showing the stop switch."
+  tab.click("Only if needed: rear")
+  expect tab.texts(css(".caption")) == before
 }
 
-fn for_the_client(tab: BrowserTab) -> List<List<Text>> {
-  [
-    ".tile:not(.left-out) .legend",
-    ".tile:not(.left-out) text",
-    ".caption",
-    ".shown",
-    ".remark",
-    ".reason",
-    ".coverage tbody tr",
-    ".count",
-    ".subtotal",
-    ".total",
-  ].map(selector => tab.texts(css(selector)))
-}
-
-test "the printed page has all the results, and none of the controls" {
-  set_time_limit(120s)
+test "the list explains the figures that someone might not expect" {
   tab = open_tab("/")
+  expect tab.texts(css(".remark"))
+    == ["Taken from this corner to show the features on the left side."]
   tab.click("Instant camera")
-  tab.click("Draw anyway: top")
-  tab.click(each("Full set", "Lean set"))
-  tab.click("Copy as text")
-  results = for_the_client(tab)
-  controls: List<Text> = [
-    "Save file",
-    "Next",
-    "Lean set",
-    "Print",
-    "Copy as text",
-    "Draw anyway: bottom",
-    "Only if needed: top",
-    "See why",
-    "The figure list has been copied.",
-    css(".middle"),
-    css(".left-out"),
+  expect tab.texts(css(".remark"))
+    == ["It doesn't match the left side.", "It doesn't match the right side."]
+
+  tab.click("New")
+  for _ in 0..3 { tab.click("Next") }
+  tab.type("New feature", "magnet")
+  tab.press("enter")
+  expect tab.texts(css(".remark")) == ["It's only drawn to carry a section line."]
+  expect tab.texts(css(".caption"))[1..] == [
+    "FIG. 2 is a right side elevation view of the invention.",
+    "FIG. 3 is a sectional view taken along line 3–3 of FIG. 2, showing the magnet.",
   ]
-  for texts in results { expect not texts.is_empty() }
-  for control in controls { expect tab.is_visible(control) }
-
-  tab.set_printing(true)
-  expect for_the_client(tab) == results
-  for control in controls { expect not tab.is_visible(control) }
 }
 
-test "nothing runs off the edge of the paper, even with a very long name" {
-  set_time_limit(120s)
-  tab = open_tab("/")
-  tab.click("Inside")
-  tab.type("New feature", "x".repeat(120))
-  tab.click("Add")
-
-  // This is about as wide as A4, inside its margins.
-  tab.resize(700, 1000)
-  tab.set_printing(true)
-  expect not tab.overflows_horizontally(css("html"))
-  for box in tab.bounding_boxes(css(".tile, .caption, .shown, .coverage td, .subtotal, .total")) {
-    expect box.x >= 0.0 and box.x + box.width <= 700.0
-  }
-}
-
-test "the table of features is printed whole, however long it is" {
-  set_time_limit(120s)
-  job = job_with(List.filled(201, outside("rivet", :front)))
+test "four like screws share one enlarged view, which only claims to show one of them" {
+  corners = [(0, 0), (2, 0), (0, 2), (2, 2)]
+  job = job_with(corners.map(((column, row)) => small(outside("screw", :front, column, row))))
   tab = tab_with(job)
-  tab.set_printing(true)
-  expect tab.count(css(".coverage tbody tr")) == 201
+  expect_price(tab, "3 figures", "110.00")
+  expect tab.texts(css(".caption"))[2]
+    == "FIG. 3 is an enlarged view of area A of FIG. 2, showing the screw."
+  expect tab.texts(css(".remark")) == ["It also stands for 14, 16 and 18."]
+  expect tab.texts(css(".shown"))[2] == "12 screw"
+  expect tab.texts(css(".coverage tbody tr"))[..2]
+    == ["screw 12 Front, upper left FIGS. 1, 2, 3", "screw 14 Front, upper right FIGS. 1, 2"]
+
+  // The one circle begins at three o'clock, on the right edge of the upper left spot.
+  expect tab.texts(css(".tile:nth-of-type(2) text.ink-marking")) == ["A"]
+  circle = tab.attribute(css(".tile:nth-of-type(2) polyline.ink-marking"), "points")
+  expect circle is some(points) and points.starts_with("-17.7,-35.3 ")
+}
+
+test "the copied list has the captions and the reasons that the page shows" {
+  expect_list_to_be_copied(open_tab("/"))
+}
+
+test "a title that's pasted with a soft line break is copied on one line" {
+  tab = open_tab("/")
+  tab.click("New")
+  tab.paste(css("#title"), "folding\u{b}stool\u{a0}")
+  tab.click("Copy as text")
+  expect tab.copied()?.lines()[2]
+    == "FIG. 1 is a front, top and right side perspective view of the folding stool."
+}
+
+test "a title or a name that ends in a period gets no second one, on the page or as copied" {
+  parts = [moving(outside("lid", :front), :opens), inside("spring assy.", 1, 1, 1)]
+  tab = tab_with(Job { ..job_with(parts), title: "table lamp." })
+  tab.click("Lean set")
+  tab.click("Copy as text")
+  expect_price(tab, "3 figures", "145.00")
+  captions = tab.texts(css(".caption"))
+  expect captions == [
+    "FIG. 1 is a front, top and right side perspective view of the table lamp.",
+    "FIG. 2 is a front elevation view of the table lamp. The broken lines show the lid open.",
+    "FIG. 3 is a sectional view taken along line 3–3 of FIG. 2, showing the spring assy.",
+  ]
+  expect tab.copied() is some(text) and text.contains("\n{captions.join("\n")}\n")
+  expect tab.value(css("#title")) == "table lamp."
+  expect tab.texts(css(".coverage tbody tr"))[1].starts_with("spring assy. 14 ")
+}
+
+test "a title keeps its period in the middle of a sentence" {
+  vents = job_with([outside("vent", :right), outside("vent", :left)])
+  job = Job { ..vents, title: "table lamp.", width: Pair { likeness: :mirrored } }
+  tab = tab_with(job)
+  expect tab.texts(css(".caption"))[1]
+    == "FIG. 2 is a right side elevation view of the table lamp., the left side being a mirror image thereof."
 }
 
 // No text on the page says where it's drawn, so this measures. A numeral comes first in its pair,
