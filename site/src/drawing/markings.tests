@@ -1,15 +1,10 @@
-import ../rules/box { Axis, Corner, Place, Side, Spot, all_spots, thirds }
+import ../rules/box { Axis, Side, all_spots, thirds }
 import ../rules/captions { caption }
-import ../rules/features { Feature, Motion, Shape }
-import ../rules/figures { Surface }
-import ../rules/helpers {
-  Answers, inside, job_with, loose_job, moving, outside, small, tiny_everywhere,
-}
-import ../rules/job { Length }
+import ../rules/helpers { Answers, inside, job_with, loose_job, outside, small, tiny_everywhere }
 import ../rules/lean { plans_for }
 import ../rules/plan { plan_for }
-import ./glyphs { Glyph }
-import ./sketch { Label, Stroke }
+import ./drawing_helpers { distance }
+import ./sketch { Stroke }
 
 fn marks(sketch: Sketch) -> List<Text> {
   sketch.labels.filter(label => label.ink == :marking).map(label => label.text)
@@ -67,11 +62,6 @@ test "the circle of an enlarged area is round the tiny feature" {
   // The circle begins at three o'clock, where it touches the right edge of the upper third.
   start = strokes.filter(it => it.ink == :marking)[0].points[0]
   expect (start.x.round(), start.y.round()) == (53.0, -35.0)
-}
-
-fn distance(a: Point, b: Point) -> F64 {
-  step = a.plus(b, times: -1.0)
-  (step.x * step.x + step.y * step.y).sqrt()
 }
 
 test "an area's letter isn't written inside the circle next to it" {
@@ -161,181 +151,4 @@ test "the name of an area in its caption is on its parent, and means nothing els
 
 test "that holds even if every place is enlarged" {
   expect_areas_to_be_told_apart(job_with(tiny_everywhere()))
-}
-
-// Half of a label's width and height, in the widest and tallest of the usual serif fonts.
-fn half_size(label: Label) -> Point {
-  each_one = if label.text[0].is_digit() { 6.4 } else if label.text.size == 1 { 11.0 } else { 9.7 }
-  Point(each_one * F64(label.text.size) / 2.0, 6.9)
-}
-
-// Labels that are side by side need a space between them, or they read as one.
-fn expect_labels_apart(sketch: Sketch) {
-  for at, label in sketch.labels {
-    half = half_size(label)
-    expect label.at.x.abs() + half.x <= 100.0 and label.at.y.abs() + half.y <= 75.0
-    for other in sketch.labels[..at] {
-      (apart, touching) = (label.at.plus(other.at, times: -1.0), half.plus(half_size(other)))
-      expect apart.x.abs() >= touching.x + 3.0 or apart.y.abs() > touching.y
-    }
-  }
-}
-
-fn is_within(point: Point, outline: [Point]) -> Bool {
-  outline.any(it => it.x <= point.x)
-    and outline.any(it => it.x >= point.x)
-    and outline.any(it => it.y <= point.y)
-    and outline.any(it => it.y >= point.y)
-}
-
-fn expect_leaders_to_join(job: Job, figure: Figure, sketch: Sketch) {
-  numerals = sketch.labels.filter(it => it.ink == :numeral)
-  leaders = sketch.strokes.filter(it => it.ink == :leader)
-  expect leaders.size == numerals.size
-  for at, numeral in numerals {
-    feature = job.features.all.first_where(it => "{it.numeral}" == numeral.text)
-      else panic("no feature has that numeral")
-    surface = match feature.place {
-      :outside(side, _) => Surface.side(side)
-      :inside(_) => figure.view.surface() else panic("a perspective shows nothing hidden")
-    }
-
-    var alone = Sketch { camera: sketch.camera, scale: sketch.scale, focus: sketch.focus }
-    Glyph(feature, job.features, Panel(surface, size_of(job))).draw(edit alone)
-    [at_part, at_numeral] = leaders[at].points else panic("a leader is one straight line")
-    expect is_within(at_part, alone.strokes.flat_map(it => it.points))
-    expect distance(at_numeral, numeral.at) < 8.0
-    expect numerals.min_by(it => distance(it.at, at_numeral)) == numeral
-  }
-}
-
-fn expect_readable_sketches(job: Job) {
-  plans = plans_for(job)
-  for plan in [plans.full, plans.lean] {
-    for figure in plan.figures.all {
-      sketch = marked_sketch(job, plan, figure)
-      expect_labels_apart(sketch)
-      expect_leaders_to_join(job, figure, sketch)
-    }
-  }
-}
-
-fn shaped(job: Job, lengths: [Length]) -> Job {
-  var resized = job
-  for at, axis in Axis.all { resized.pair(axis).distance = lengths[at] }
-  resized
-}
-
-// Sixteen parts, which take turns at a few places or at many.
-data Crowd { looks: [(Shape, Bool, Bool); 16], first: Place, others: List<Place> }
-
-fn Crowd.features(self) -> List<Feature> {
-  places = [@first] + @others
-  List.filled_by(16, at => {
-    (shape, is_small, moves) = @looks[at]
-    motion = if moves { some(Motion.slides) } else { none }
-    Feature { name: "part {at}", place: places[at % places.size], shape, is_small, motion }
-  })
-}
-
-test "with 16 parts anywhere, labels stand apart on the sheet, and leaders join their own" (
-  crowd: Crowd,
-  lengths: [Length; 3],
-) {
-  expect_readable_sketches(shaped(job_with(crowd.features()), lengths))
-}
-
-test "that holds with all 16 in any one spot, on a box of the most extreme shapes" {
-  (side, spot) = (each(Side.front, Side.top), each(all_spots))
-  job = job_with(List.filled(16, small(outside("pin", side, spot.column, spot.row))))
-  expect_readable_sketches(shaped(job, [each(4, 10), each(4, 10), each(4, 10)]))
-}
-
-test "that holds on a side of any shape with nine areas of two letters, and three section lines" {
-  side = each(Side.front, Side.right, Side.top)
-  hidden = tiny_everywhere()[..27]
-  seen = List.filled_by(16, at => {
-    spot = all_spots[if at < 9 { at } else { 3 }]
-    small(outside("clip {at}", side, spot.column, spot.row))
-  })
-
-  (across, up) = (each(4..=10), each(4..=10))
-  job = shaped(
-    job_with(hidden + seen),
-    if side == :top { [up, across, 7] } else { [across, across, up] },
-  )
-  plan = plan_for(job)
-  figures = plan.figures
-  sketch = marked_sketch(job, plan, figures.all[1])
-  expect sketch.labels.size == 16 + 9 + 6
-  expect_labels_apart(sketch)
-  expect_leaders_to_join(job, figures.all[1], sketch)
-}
-
-test "16 numerals stand apart on a second perspective" (spots: [Spot; 16], lengths: [Length; 3]) {
-  sides = [Side.rear, Side.left, Side.bottom]
-  parts = List.filled_by(16, at => outside("pip", sides[at % 3], spots[at].column, spots[at].row))
-  job = shaped(job_with(parts), lengths)
-  expect plans_for(job).lean.figures.all.size == 2
-  expect_readable_sketches(job)
-}
-
-test "16 numerals stand apart from any corner" (
-  corner: Corner,
-  spots: [Spot; 16],
-  lengths: [Length; 3],
-) {
-  sides = Axis.all.map(axis => corner.side(axis))
-  parts = List.filled_by(16, at => outside("pip", sides[at % 3], spots[at].column, spots[at].row))
-  expect_readable_sketches(Job { ..shaped(job_with(parts), lengths), corner })
-}
-
-fn phantom_lines(sketch: Sketch) -> List<Stroke> { sketch.strokes.filter(it => it.ink == :phantom) }
-
-// Each of these jobs' parts is round, and so takes one line.
-test "a sketch has broken lines for the parts that its caption says, as a moved view would" (
-  seed: u32,
-) {
-  job = loose_job(seed)
-  lean = plans_for(job).lean
-  for figure in lean.figures.all {
-    if figure.view is :moved(_) { continue }
-    lines = phantom_lines(marked_sketch(job, lean, figure))
-    expect lines.size == lean.in_broken_lines(job.features.all, figure.view).size
-    expect lines.is_empty() != caption(job, lean, figure).contains("The broken lines show")
-    if not lines.is_empty() and figure.view.surface() is some(surface) {
-      expect lines == phantom_lines(sheets.sketch_of(job, :moved(surface)))
-    }
-  }
-}
-
-fn expect_broken_lines_beside_first_part(job: Job, side: Side) {
-  (part, lean) = (job.features.all[0], plans_for(job).lean)
-  sketch = marked_sketch(job, lean, lean.figures.showing(part)[0])
-  glyph = Glyph(part, job.features, Panel(:side(side), size_of(job)))
-  points = phantom_lines(sketch).flat_map(line => line.points)
-  expect not points.is_empty()
-  for point in points {
-    expect point.x.abs() < 100.0 and point.y.abs() < 75.0
-    expect distance(point, glyph.on_paper(Point {}, sketch)) < 4.0 * glyph.radius * sketch.scale
-  }
-}
-
-test "on a perspective, broken lines are beside their own part, and on the sheet" (
-  spot: Spot,
-  shape: Shape,
-  motion: Motion,
-  lengths: [Length; 3],
-) {
-  for side in Side.all {
-    part = Feature { ..moving(outside("lid", side, spot.column, spot.row), motion), shape }
-    job = shaped(job_with([part, outside("foot", :bottom), outside("plug", :rear)]), lengths)
-    expect plans_for(job).lean.figures.all.size == 2
-    expect_broken_lines_beside_first_part(job, side)
-    for corner in Corner.all {
-      if corner.faces(side) {
-        expect_broken_lines_beside_first_part(Job { ..job, corner }, side)
-      }
-    }
-  }
 }

@@ -1,7 +1,13 @@
-import ../rules/box { Plane }
-import ../rules/helpers { Answers, inside, job_with, outside, turning }
+import ../rules/box { Corner, Plane, Spot }
+import ../rules/captions { caption }
+import ../rules/features { Motion, Shape }
+import ../rules/helpers { Answers, inside, job_with, loose_job, moving, outside, turning }
+import ../rules/job { Length }
+import ../rules/lean { plans_for }
 import ../rules/plan { plan_for }
-import ../rules/features { Feature }
+import ./drawing_helpers { distance, shaped }
+import ./markings { marked_sketch }
+import ./sketch { Stroke }
 
 test "each sketch labels just the features that its figure is proved to show" (answers: Answers) {
   job = answers.job()
@@ -44,4 +50,54 @@ test "a feature is drawn where it was put" {
   expect middle_in(dial, :enlarged(:side(:rear), dial.place)) == (0.0, 0.0)
   expect middle_in(gear, :cutaway(Plane { axis: :width, level: 1 })) == (35.0, -35.0)
   expect middle_in(gear, :cutaway(Plane { axis: :height, level: 0 })) == (0.0, -35.0)
+}
+
+fn phantom_lines(sketch: Sketch) -> List<Stroke> { sketch.strokes.filter(it => it.ink == :phantom) }
+
+// Each of these jobs' parts is round, and so takes one line.
+test "a sketch has broken lines for the parts that its caption says, as a moved view would" (
+  seed: u32,
+) {
+  job = loose_job(seed)
+  lean = plans_for(job).lean
+  for figure in lean.figures.all {
+    if figure.view is :moved(_) { continue }
+    lines = phantom_lines(marked_sketch(job, lean, figure))
+    expect lines.size == lean.in_broken_lines(job.features.all, figure.view).size
+    expect lines.is_empty() != caption(job, lean, figure).contains("The broken lines show")
+    if not lines.is_empty() and figure.view.surface() is some(surface) {
+      expect lines == phantom_lines(sketch_of(job, :moved(surface)))
+    }
+  }
+}
+
+fn expect_broken_lines_beside_first_part(job: Job, side: Side) {
+  (part, lean) = (job.features.all[0], plans_for(job).lean)
+  sketch = marked_sketch(job, lean, lean.figures.showing(part)[0])
+  glyph = Glyph(part, job.features, Panel(:side(side), size_of(job)))
+  points = phantom_lines(sketch).flat_map(line => line.points)
+  expect not points.is_empty()
+  for point in points {
+    expect point.x.abs() < 100.0 and point.y.abs() < 75.0
+    expect distance(point, glyph.on_paper(Point {}, sketch)) < 4.0 * glyph.radius * sketch.scale
+  }
+}
+
+test "on a perspective, broken lines are beside their own part, and on the sheet" (
+  spot: Spot,
+  shape: Shape,
+  motion: Motion,
+  lengths: [Length; 3],
+) {
+  for side in Side.all {
+    part = Feature { ..moving(outside("lid", side, spot.column, spot.row), motion), shape }
+    job = shaped(job_with([part, outside("foot", :bottom), outside("plug", :rear)]), lengths)
+    expect plans_for(job).lean.figures.all.size == 2
+    expect_broken_lines_beside_first_part(job, side)
+    for corner in Corner.all {
+      if corner.faces(side) {
+        expect_broken_lines_beside_first_part(Job { ..job, corner }, side)
+      }
+    }
+  }
 }
