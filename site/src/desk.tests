@@ -153,7 +153,7 @@ test "what was typed in a tab that was out of date is still there to try again" 
   expect tab.has_text(css(".caption"), name) and tab.has_text(css(".caption"), "the mill")
 }
 
-test "each of those answers is taken if the job is still the one that's shown" {
+test "every kind of answer is taken if the job is still the one that's shown" {
   tab = open_tab("/")
   var before: Text? = none
   give_answer(tab, each(Answer.all), () => before = stored_text(tab))

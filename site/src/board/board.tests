@@ -86,7 +86,7 @@ test "two parts in each of two neighboring spots have four numerals that stand a
   for figure in [1, 2] { expect_labels_apart(tab, figure, 4) }
 }
 
-test "so do 16 in one spot and its area's letter, with each proportion at either end of its range" {
+test "16 numerals in one spot and its area's letter stand apart, at the extremes of proportion" {
   set_time_limit(120s)
   var job = job_with(List.filled(16, small(outside("pin", :front, 0, 0))))
   for axis in Axis.all { job.pair(axis).distance = each(4, 10) }

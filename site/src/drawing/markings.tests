@@ -35,7 +35,7 @@ test "each cutaway and enlargement is marked on its parent, and nowhere else" (a
   expect_marks_on_parents(job, plan_for(job))
 }
 
-test "so it is in the lean set" (seed: u32) {
+test "in the lean set, each cutaway and enlargement is marked on just its parent" (seed: u32) {
   job = loose_job(seed)
   expect_marks_on_parents(job, plans_for(job).lean)
 }
@@ -149,6 +149,6 @@ test "the name of an area in its caption is on its parent, and means nothing els
   expect_areas_to_be_told_apart(answers.job())
 }
 
-test "that holds even if every place is enlarged" {
+test "with every place enlarged, each area's name is on its parent, and means nothing else" {
   expect_areas_to_be_told_apart(job_with(tiny_everywhere()))
 }

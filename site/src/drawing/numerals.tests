@@ -85,13 +85,13 @@ test "with 16 parts anywhere, labels stand apart on the sheet, and leaders join 
   expect_readable_sketches(shaped(job_with(crowd.features()), lengths))
 }
 
-test "that holds with all 16 in any one spot, on a box of the most extreme shapes" {
+test "with 16 parts in any one spot of an extreme box, labels stand apart and leaders join" {
   (side, spot) = (each(Side.front, Side.top), each(all_spots))
   job = job_with(List.filled(16, small(outside("pin", side, spot.column, spot.row))))
   expect_readable_sketches(shaped(job, [each(4, 10), each(4, 10), each(4, 10)]))
 }
 
-test "that holds on a side of any shape with nine areas of two letters, and three section lines" {
+test "labels stand apart on a side of any shape with nine two-letter areas and three section lines" {
   side = each(Side.front, Side.right, Side.top)
   hidden = tiny_everywhere()[..27]
   seen = List.filled_by(16, at => {

@@ -160,7 +160,7 @@ test "the list has a caption for each figure, and a reason for each other side" 
   expect_list(job, plan_for(job))
 }
 
-test "so has the lean set's" (seed: u32) {
+test "the lean list has a caption for each figure, and a reason for each other side" (seed: u32) {
   job = loose_job(seed)
   expect_list(job, plans_for(job).lean)
 }

@@ -119,11 +119,11 @@ test "the lean set is the model's, with its section lines, broken lines and rema
   expect_the_model(answers.job())
 }
 
-test "so it is where there's more to drop" {
+test "with Automatic, the lean set is the model's on jobs that have much to drop" {
   expect_the_model(Job { ..loose_job(u32(each(0..600))), corner: none })
 }
 
-test "so it is from each corner" {
+test "from each chosen corner, the lean set is the model's" {
   expect_the_model(Job { ..loose_job(u32(each(0..75))), corner: each(Corner.all) })
 }
 
