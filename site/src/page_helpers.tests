@@ -47,3 +47,22 @@ pub fn expect_list_to_be_copied(tab: BrowserTab) {
     == "BRIEF DESCRIPTION OF THE DRAWINGS\n\n{captions.join("\n")}\n\n"
       + "VIEWS LEFT OUT\n\n{reasons.join("\n")}\n"
 }
+
+pub fn bare_box() -> BrowserTab {
+  tab = open_tab("/")
+  tab.click("Start with a bare box")
+  tab
+}
+
+// Fills in the form under Sides or Inside. `place` is a spot's label, such as "front, center".
+pub fn add_feature(tab: BrowserTab, name: Str, place: Str, is_tiny: Bool = false) {
+  tab.type("New feature", name)
+  tab.click(place)
+  if is_tiny { tab.click("Tiny, so enlarge it") }
+  tab.click("Add")
+}
+
+// The remark under a figure's caption, or nothing if it has none.
+pub fn remarks_on(tab: BrowserTab, figure: Int) -> List<Text> {
+  tab.texts(css("li:nth-child({figure}) .remark"))
+}

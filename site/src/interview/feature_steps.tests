@@ -101,3 +101,32 @@ test "a new feature that wasn't added has a notice, and isn't counted or copied"
   tab.type("New feature", each("", "  ", "\u{200b}"))
   expect tab.count(css(".unfinished p")) == 0
 }
+
+test "the form for a new feature follows the chosen side, until another job is opened" {
+  tab = open_tab("/")
+  chosen_side = css(".side-picker [aria-pressed=true]")
+  tab.click("Sides")
+  tab.type("New feature", "foot")
+  tab.click("front, lower right")
+  for (side, words) in [
+    ("Front", "Seen as you face the front."),
+    ("Rear", "Seen as you face the rear."),
+    ("Right", "The front is at the left edge."),
+    ("Left", "The front is at the right edge."),
+    ("Top", "The front is at the lower edge."),
+    ("Bottom", "The front is at the upper edge."),
+  ] {
+    tab.click(side)
+    expect tab.texts(css(".finish small")) == [words]
+  }
+
+  tab.click("Motion")
+  tab.click("Return to the form for the new feature “foot”")
+  expect tab.texts(chosen_side) == ["Bottom plain"]
+  expect tab.value("New feature") == "foot" and tab.is_checked("bottom, lower right")
+
+  for button in ["Object", "Padlock", "Sides"] { tab.click(button) }
+  expect tab.texts(chosen_side) == ["Front 1"]
+  expect tab.value("New feature") == "" and tab.is_checked("front, center")
+  expect tab.count(css(".unfinished p")) == 0
+}

@@ -1,6 +1,6 @@
 import random
 import test_tabs { BrowserTab, css, open_tab, role, wait }
-import ../page_helpers { store_job, stored_text }
+import ../page_helpers { bare_box, offers, store_job, stored_text }
 import ../rules/box { Side }
 import ../rules/examples
 import ../rules/features { Feature }
@@ -264,4 +264,16 @@ test "the notices fit a phone, are in sight with the figure list, and aren't pri
   expect not tab.overflows_horizontally(css("html"))
   tab.set_printing(true)
   expect not tab.is_visible(css(".unfinished"))
+}
+
+test "on a bare box, Matches, Inside and Motion each say why they have nothing to show" {
+  tab = bare_box()
+  tab.click("Matches")
+  tab.click("The top and bottom are identical")
+  expect tab.texts(css(".verdict p")) == ["Both are plain, so there's nothing to compare."]
+  tab.click("Inside")
+  expect tab.is_visible("Nothing is hidden, so there's no need for a cutaway.")
+  tab.click("Motion")
+  expect tab.is_visible("Nothing can move yet. Add features under Sides or Inside first.")
+  expect offers(tab) == ["1 figure for 40.00", "1 figure for 40.00"]
 }

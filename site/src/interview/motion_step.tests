@@ -1,5 +1,5 @@
 import test_tabs { BrowserTab, css, open_tab }
-import ../page_helpers { offers, open_text, save_text, tab_with }
+import ../page_helpers { add_feature, bare_box, offers, open_text, remarks_on, save_text, tab_with }
 import ../rules/helpers { button_box, job_with, moving, outside }
 
 with test_tabs
@@ -113,7 +113,22 @@ test "a fourth motion on one side crowds the broken lines out of FIG. 1" {
   tab.type("How tray 18 moves", "Slides out")
   expect offers(tab)[1] == "3 figures for 115.00"
   expect not tab.has_text(css(".caption"), "broken lines")
-  expect tab.texts(css("li:nth-child(3) .remark")) == ["Too crowded for broken lines."]
+  expect remarks_on(tab, 3) == ["Too crowded for broken lines."]
+}
+
+test "in the lean set, a port counts as visible behind a door that swings open" {
+  tab = bare_box()
+  tab.click("Sides")
+  for name in ["door", "port"] { add_feature(tab, name, "front, center") }
+  tab.click("Motion")
+  tab.type("How door 12 moves", "Swings open")
+  expect offers(tab) == ["3 figures for 115.00", "1 figure for 40.00"]
+  tab.click("Lean set")
+  expect tab.texts(css(".caption")) == [
+    "FIG. 1 is a front, top and right side perspective view of the invention. The broken lines show the door open.",
+  ]
+  expect tab.texts(css(".coverage tbody tr"))
+    == ["door 12 Front, center FIG. 1", "port 14 Front, center FIG. 1"]
 }
 
 test "the ticks and the choice fit a phone, even at the highest rate" {

@@ -1,4 +1,5 @@
 import test_tabs { css, open_tab }
+import ../page_helpers { add_feature, bare_box }
 
 with test_tabs
 
@@ -16,4 +17,14 @@ test "each feature is listed with the figures that show it" {
   ]
   tab.click("New")
   expect tab.is_visible("No features have been added yet.")
+}
+
+test "the highest numeral is used again once its feature is removed" {
+  tab = bare_box()
+  tab.click("Sides")
+  for name in ["lid", "knob"] { add_feature(tab, name, "front, center") }
+  tab.click("Remove knob 14")
+  add_feature(tab, "hinge", "front, center")
+  expect tab.texts(css(".coverage tbody tr"))
+    == ["lid 12 Front, center FIGS. 1, 2", "hinge 14 Front, center FIGS. 1, 2"]
 }

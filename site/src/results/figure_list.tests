@@ -1,5 +1,8 @@
 import test_tabs { BrowserTab, css, open_tab }
-import ../page_helpers { expect_list_to_be_copied, expect_price, tab_with }
+import ../page_helpers {
+  add_feature, bare_box, expect_list_to_be_copied, expect_price, offers, remarks_on, tab_with,
+}
+import ../rules/box { Side }
 import ../rules/helpers { inside, job_with, moving, outside, small }
 import ../rules/job { Job, Pair }
 
@@ -14,6 +17,16 @@ test "drawing a side anyway renumbers the figures after it, and can be taken bac
   expect after[7] == "FIG. 8 is an enlarged view of area A of FIG. 6, showing the stop switch."
   tab.click("Only if needed: rear")
   expect tab.texts(css(".caption")) == before
+}
+
+test "with all six sides drawn anyway, none has a remark, and none is left out" {
+  tab = bare_box()
+  for side in Side.all { tab.click("Draw anyway: {side.label}") }
+  expect offers(tab) == ["7 figures for 280.00", "7 figures for 280.00"]
+  for set in ["Full set", "Lean set"] {
+    tab.click(set)
+    expect tab.count(css(".remark")) == 0 and tab.is_visible("All six sides are drawn.")
+  }
 }
 
 test "the list explains the figures that someone might not expect" {
@@ -33,6 +46,51 @@ test "the list explains the figures that someone might not expect" {
     "FIG. 2 is a right side elevation view of the invention.",
     "FIG. 3 is a sectional view taken along line 3–3 of FIG. 2, showing the magnet.",
   ]
+}
+
+test "a side's remark follows why it's drawn: a mismatch, and then a corner that looks away" {
+  tab = open_tab("/")
+  tab.click("Instant camera")
+  tab.type("FIG. 1 is taken from", "Front, top and right side")
+  expect tab.is_visible("FIG. 5 Left side")
+  expect remarks_on(tab, 5) == ["It doesn't match the right side."]
+
+  tab.click("Matches")
+  tab.click("Add a partner for 22")
+  expect remarks_on(tab, 4) == []
+  expect remarks_on(tab, 5) == ["It matches the right side, but FIG. 1 doesn't show its features."]
+  expect remarks_on(tab, 10) == ["It also stands for 30."]
+  expect offers(tab) == ["10 figures for 430.00", "6 figures for 280.00"]
+
+  tab.click("Object")
+  tab.type("FIG. 1 is taken from", "Automatic")
+  expect offers(tab)[0] == "9 figures for 390.00" and remarks_on(tab, 9) == []
+  expect tab.texts(css(".caption")).last()
+    == "FIG. 9 is an enlarged view of area A of FIG. 4, showing the charging port."
+}
+
+fn with_tiny_parts(parts: [(Str, Str)]) -> BrowserTab {
+  tab = bare_box()
+  tab.click("Sides")
+  for (name, spot) in parts { add_feature(tab, name, "front, {spot}", is_tiny: true) }
+  tab
+}
+
+test "like parts at the edges keep their enlarged views if they're entered first" {
+  tab = with_tiny_parts([
+    ("screw", "middle left"), ("pin", "middle right"), ("screw", "center"), ("pin", "center"),
+  ])
+  expect_price(tab, "4 figures", "140.00")
+  expect remarks_on(tab, 3) == ["It also stands for 16."]
+  expect remarks_on(tab, 4) == ["It also stands for 18."]
+}
+
+test "two parts at the center stand for their likes at the edges if they're entered first" {
+  tab = with_tiny_parts([
+    ("screw", "center"), ("pin", "center"), ("screw", "middle left"), ("pin", "middle right"),
+  ])
+  expect_price(tab, "3 figures", "110.00")
+  expect remarks_on(tab, 3) == ["It also stands for 16 and 18."]
 }
 
 test "four like screws share one enlarged view, which only claims to show one of them" {
