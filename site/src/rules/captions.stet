@@ -7,7 +7,7 @@ import ./job { Job }
 import ./lean { is_crowded }
 import ./meanings { corner_words, is_home_of, opposite_of }
 import ./plan { Omission, Plan }
-import ./sides { excuse_for, is_disputed, is_unfaced_twin }
+import ./sides { Verdict }
 import ./wording { capitalized, corner_name, listed_once, names, the }
 
 pub fn title(view: View) -> Text {
@@ -104,11 +104,7 @@ pub fn remark(job: Job, plan: Plan, figure: Figure) -> Text? {
       if twins.is_empty() { return none }
       "Taken from this corner to show the features on {wording.listed(twins)}."
     }
-    :outside(side) if is_disputed(job, side) => "It doesn't match the {side.opposite().label}."
-    :outside(side) if excuse_for(job, side) is not none =>
-      "It's only drawn to carry a section line."
-    :outside(side) if is_unfaced_twin(job, side) and not job.requested.has(side) =>
-      "It matches the {side.opposite().label}, but FIG. 1 doesn't show its features."
+    :outside(side) => why_drawn(side, plan.verdicts[Int(side)])
     :moved(surface) if plan.is_lean and is_crowded(job.features.all, surface) =>
       "Too crowded for broken lines."
     :enlarged(_, _) => {
@@ -117,6 +113,16 @@ pub fn remark(job: Job, plan: Plan, figure: Figure) -> Text? {
       "It also stands for {wording.listed(numerals)}."
     }
     else => none
+  }
+}
+
+fn why_drawn(side: Side, verdict: Verdict) -> Text? {
+  match verdict {
+    :needed(:has_features | :requested) => none
+    :needed(:disputed) => "It doesn't match the {side.opposite().label}."
+    :needed(:unfaced_twin) =>
+      "It matches the {side.opposite().label}, but FIG. 1 doesn't show its features."
+    :excused(_) => "It's only drawn to carry a section line."
   }
 }
 

@@ -4,6 +4,7 @@ import ./helpers { Answers, gaps, job_with, loose_job, outside, small, tiny_ever
 import ./job { Pair }
 import ./lean { plans_for }
 import ./plan { plan_for }
+import ./sides { is_disputed }
 
 test "the padlock's captions name each parent, moving part and twin" {
   job = examples.padlock()

@@ -115,7 +115,7 @@ pub fn plans_for(job: Job) -> Plans {
   }
 
   proof fewer_cost_less(figures.all, full.figures.all, Rates {})
-  lean = Plan { figures, omissions, sharers: full.sharers, is_lean: true, dropped_moves }
+  lean = Plan { ..full, figures, omissions, is_lean: true, dropped_moves }
   prove every feature in job.features.all {
     if feature.motion is not none and is_drawn_moved(full.figures, feature) {
       is_shown_moving(job, lean, feature)

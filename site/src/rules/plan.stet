@@ -11,13 +11,15 @@ import ./meanings {
   is_called_for, has_like_enlarged, is_drawn_moved, is_indispensable, is_false_twin, is_part_of,
   is_plain, is_seen_square_on, is_true_twin, is_visible, must_carry_a_line, opposite_of, stands_for,
 }
-import ./sides { Excuse, excuse_for, has_features, is_fair }
+import ./sides { Excuse, Verdict, has_features, is_fair, verdict_on }
 
 pub data Omission { key side: Side, excuse: Excuse }
 
-// `dropped_moves` has the sides and cuts whose moved views have given way to broken lines.
+// `verdicts` has the full set's verdict on each side, in the order of `Side.all`. `dropped_moves`
+// has the sides and cuts whose moved views have given way to broken lines.
 pub data Plan {
   figures: FigureList,
+  verdicts: List<Verdict>,
   omissions: List<Omission>,
   sharers: List<Sharer>,
   is_lean: Bool = false,
@@ -115,11 +117,12 @@ pub fn plan_for(job: Job) -> Plan {
   claim never panics
   claim terminates
 
-  needed = Side.all.filter(side => excuse_for(job, side) is none)
+  verdicts = Side.all.map(side => verdict_on(job, side))
+  needed = Side.all.filter(side => verdicts[Int(side)] is :needed(_))
   planes = choose_cuts(job.features.all, needed)
   marking = marking_sides(planes, needed)
   drawn = Side.all.filter(side => needed.has(side) or marking.has(side))
-  prove every side: Side { needed.has(side) == (excuse_for(job, side) is none) }
+  prove every side: Side { needed.has(side) == (verdict_on(job, side) is :needed(_)) }
   prove every side: Side { drawn.has(side) == (needed.has(side) or marking.has(side)) }
 
   var figures = main_figures(job.corner else automatic_corner(job, drawn), drawn, planes)
@@ -132,7 +135,12 @@ pub fn plan_for(job: Job) -> Plan {
     finds_a_stand_in(job, figures, feature)
   }
 
-  Plan { figures, omissions: omissions(job, drawn), sharers: sharers(figures, job.features.all) }
+  Plan {
+    figures,
+    verdicts,
+    omissions: omissions(verdicts, drawn),
+    sharers: sharers(figures, job.features.all),
+  }
 }
 
 // The perspective faces each twin that's left out, so that its features are on paper too. Twins are
@@ -275,16 +283,20 @@ fn surface_with(figures: FigureList, feature: Feature) -> Surface? {
   none
 }
 
-fn omissions(job: Job, drawn: [Side]) -> List<Omission> {
+fn omissions(verdicts: [Verdict], drawn: [Side]) -> List<Omission> {
+  proved require verdicts.size == Side.all.size
+
   claim every side: Side {
-    result.any(it => it.side == side) == (not drawn.has(side) and excuse_for(job, side) is not none)
+    result.any(it => it.side == side)
+      == (not drawn.has(side) and verdicts[Int(side)] is :excused(_))
   }
 
-  claim every omission in result { excuse_for(job, omission.side) == omission.excuse }
+  claim every omission in result { verdicts[Int(omission.side)] == :excused(omission.excuse) }
 
-  Side.all
-    .filter(side => not drawn.has(side))
-    .filter_map(side => Omission { side, excuse: try excuse_for(job, side) })
+  Side.all.filter(side => not drawn.has(side)).filter_map(side => {
+    :excused(excuse) = verdicts[Int(side)] else return none
+    Omission { side, excuse }
+  })
 }
 
 spec fn has_stand_in(job: Job, figures: FigureList, feature: Feature) -> Bool {
