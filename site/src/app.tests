@@ -4,7 +4,7 @@ import test_tabs { BrowserTab, TabStorageArea, css, open_tab }
 import ./page_helpers { tab_with }
 import ./rules/captions { caption, reason }
 import ./rules/helpers { Answers }
-import ./rules/plan { plan_for }
+import ./rules/plan { plan_full_set }
 import ./rules/quote { Rates }
 
 with test_tabs
@@ -101,7 +101,7 @@ test "any job's page has its captions, reasons, features and price" (
 ) {
   set_time_limit(120s)
   job = answers.named_job()
-  plan = plan_for(job)
+  plan = plan_full_set(job)
   figures = plan.figures.all
   tab = tab_with(job)
   tab.store(:local, "rates", json.encode(rates))

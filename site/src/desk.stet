@@ -7,7 +7,7 @@ import ./rules/box { Side }
 import ./rules/examples
 import ./rules/intake { is_sound, read_stored }
 import ./rules/job { Job }
-import ./rules/lean { plans_for }
+import ./rules/lean { plan_both_sets }
 
 var history = History<Job>.new()
 var last_field: Text? = none
@@ -22,7 +22,7 @@ live saved = storage.slot(
 
 pub live job = @saved.value
 pub live is_unreadable = @saved.is_unreadable
-pub live plans = plans_for(@job)
+pub live plans = plan_both_sets(@job)
 pub live plan = if @job.is_lean { @plans.lean } else { @plans.full }
 pub live can_undo = @history.can_undo()
 pub live can_redo = @history.can_redo()

@@ -3,7 +3,7 @@ import ./page_helpers { expect_list_to_be_copied, offers, open_text, tab_with }
 import ./rules/captions { caption, reason }
 import ./rules/helpers { button_box, loose_job }
 import ./rules/job { Job }
-import ./rules/lean { plans_for }
+import ./rules/lean { plan_both_sets }
 
 with test_tabs
 
@@ -119,7 +119,7 @@ test "a new job, an example and an old file start as the full set" {
 
 test "a lean job's page has that set's captions, reasons and features" {
   job = Job { ..loose_job(u32(each(0..20))), is_lean: true }
-  lean = plans_for(job).lean
+  lean = plan_both_sets(job).lean
   tab = tab_with(job)
   expect tab.texts(css(".caption")) == lean.figures.all.map(it => caption(job, lean, it))
   expect tab.texts(css(".reason")) == lean.omissions.map(it => reason(lean, it))

@@ -1,8 +1,8 @@
 import ../rules/box { Axis, Side, all_spots, thirds }
 import ../rules/captions { caption }
 import ../rules/helpers { Answers, inside, job_with, loose_job, outside, small, tiny_everywhere }
-import ../rules/lean { plans_for }
-import ../rules/plan { plan_for }
+import ../rules/lean { plan_both_sets }
+import ../rules/plan { plan_full_set }
 import ./drawing_helpers { distance }
 import ./sketch { Stroke }
 
@@ -32,17 +32,17 @@ fn expect_marks_on_parents(job: Job, plan: Plan) {
 
 test "each cutaway and enlargement is marked on its parent, and nowhere else" (answers: Answers) {
   job = answers.job()
-  expect_marks_on_parents(job, plan_for(job))
+  expect_marks_on_parents(job, plan_full_set(job))
 }
 
 test "in the lean set, each cutaway and enlargement is marked on just its parent" (seed: u32) {
   job = loose_job(seed)
-  expect_marks_on_parents(job, plans_for(job).lean)
+  expect_marks_on_parents(job, plan_both_sets(job).lean)
 }
 
 test "a low, level cut is a line across the lower third, with arrows that look down" {
   job = job_with([outside("dial", :front), inside("cell", 0, 2, 0), inside("coil", 2, 2, 2)])
-  plan = plan_for(job)
+  plan = plan_full_set(job)
   figures = plan.figures
   strokes = marked_sketch(job, plan, figures.all[1]).strokes
 
@@ -55,7 +55,7 @@ test "a low, level cut is a line across the lower third, with arrows that look d
 
 test "the circle of an enlarged area is round the tiny feature" {
   job = job_with([small(outside("pin", :front, 2, 0))])
-  plan = plan_for(job)
+  plan = plan_full_set(job)
   figures = plan.figures
   strokes = marked_sketch(job, plan, figures.all[1]).strokes
 
@@ -66,7 +66,7 @@ test "the circle of an enlarged area is round the tiny feature" {
 
 test "an area's letter isn't written inside the circle next to it" {
   job = job_with([small(outside("pin", :front, 1, 1)), small(outside("clip", :front, 2, 1))])
-  plan = plan_for(job)
+  plan = plan_full_set(job)
   figures = plan.figures
   labels = marked_sketch(job, plan, figures.all[1]).labels
 
@@ -92,7 +92,7 @@ test "each label is nearest to its own circle or line, on a box of any shape" {
   var job = job_with(pins + gears + [outside("dial", each(Side.right, Side.top))])
   for axis in Axis.all { job.pair(axis).distance = each(4, 7, 10) }
 
-  plan = plan_for(job)
+  plan = plan_full_set(job)
   figures = plan.figures
   for figure in figures.all {
     sketch = marked_sketch(job, plan, figure)
@@ -111,7 +111,7 @@ test "each label is nearest to its own circle or line, on a box of any shape" {
 test "a long job's sketch doesn't have both an area 12 and a part 12" {
   pins = all_spots.map(it => small(outside("pin {it.column} {it.row}", :front, it.column, it.row)))
   job = job_with(pins + [outside("dial", :top)])
-  plan = plan_for(job)
+  plan = plan_full_set(job)
   figures = plan.figures
   expect figures.all.size == 12
   expect marked_sketch(job, plan, figures.all[1]).labels.count(it => it.text == "12") == 1
@@ -124,7 +124,7 @@ fn area_in(words: Str) -> Text {
 }
 
 fn expect_areas_to_be_told_apart(job: Job) {
-  plan = plan_for(job)
+  plan = plan_full_set(job)
   var taken = Set.of(job.features.all.map(it => "{it.numeral}"))
   for figure in plan.figures.all {
     if figure.view is :cutaway(_) { taken.add("{figure.number}") }

@@ -3,8 +3,8 @@ import ../rules/features { Feature, Motion, Shape }
 import ../rules/figures { Figure, Surface }
 import ../rules/helpers { job_with, outside, small, tiny_everywhere }
 import ../rules/job { Job, Length }
-import ../rules/lean { plans_for }
-import ../rules/plan { plan_for }
+import ../rules/lean { plan_both_sets }
+import ../rules/plan { plan_full_set }
 import ./drawing_helpers { distance, shaped }
 import ./markings { marked_sketch }
 import ./space { Panel, size_of }
@@ -56,7 +56,7 @@ fn expect_leaders_to_join(job: Job, figure: Figure, sketch: Sketch) {
 }
 
 fn expect_readable_sketches(job: Job) {
-  plans = plans_for(job)
+  plans = plan_both_sets(job)
   for plan in [plans.full, plans.lean] {
     for figure in plan.figures.all {
       sketch = marked_sketch(job, plan, figure)
@@ -104,7 +104,7 @@ test "labels stand apart on a side of any shape with nine two-letter areas and t
     job_with(hidden + seen),
     if side == :top { [up, across, 7] } else { [across, across, up] },
   )
-  plan = plan_for(job)
+  plan = plan_full_set(job)
   figures = plan.figures
   sketch = marked_sketch(job, plan, figures.all[1])
   expect sketch.labels.size == 16 + 9 + 6
@@ -116,7 +116,7 @@ test "16 numerals stand apart on a second perspective" (spots: [Spot; 16], lengt
   sides = [Side.rear, Side.left, Side.bottom]
   parts = List.filled_by(16, at => outside("pip", sides[at % 3], spots[at].column, spots[at].row))
   job = shaped(job_with(parts), lengths)
-  expect plans_for(job).lean.figures.all.size == 2
+  expect plan_both_sets(job).lean.figures.all.size == 2
   expect_readable_sketches(job)
 }
 

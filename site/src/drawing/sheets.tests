@@ -3,15 +3,15 @@ import ../rules/captions { caption }
 import ../rules/features { Motion, Shape }
 import ../rules/helpers { Answers, inside, job_with, loose_job, moving, outside, turning }
 import ../rules/job { Length }
-import ../rules/lean { plans_for }
-import ../rules/plan { plan_for }
+import ../rules/lean { plan_both_sets }
+import ../rules/plan { plan_full_set }
 import ./drawing_helpers { distance, shaped }
 import ./markings { marked_sketch }
 import ./sketch { Stroke }
 
 test "each sketch labels just the features that its figure is proved to show" (answers: Answers) {
   job = answers.job()
-  for figure in plan_for(job).figures.all {
+  for figure in plan_full_set(job).figures.all {
     shown = job.features.all.filter(it => figure.view.shows(it)).map(it => "{it.numeral}")
     expect sketch_of(job, figure.view).labels.map(label => label.text).sorted() == shown.sorted()
   }
@@ -59,7 +59,7 @@ test "a sketch has broken lines for the parts that its caption says, as a moved 
   seed: u32,
 ) {
   job = loose_job(seed)
-  lean = plans_for(job).lean
+  lean = plan_both_sets(job).lean
   for figure in lean.figures.all {
     if figure.view is :moved(_) { continue }
     lines = phantom_lines(marked_sketch(job, lean, figure))
@@ -72,7 +72,7 @@ test "a sketch has broken lines for the parts that its caption says, as a moved 
 }
 
 fn expect_broken_lines_beside_first_part(job: Job, side: Side) {
-  (part, lean) = (job.features.all[0], plans_for(job).lean)
+  (part, lean) = (job.features.all[0], plan_both_sets(job).lean)
   sketch = marked_sketch(job, lean, lean.figures.showing(part)[0])
   glyph = Glyph(part, job.features, Panel(:side(side), size_of(job)))
   points = phantom_lines(sketch).flat_map(line => line.points)
@@ -92,7 +92,7 @@ test "on a perspective, broken lines are beside their own part, and on the sheet
   for side in Side.all {
     part = Feature { ..moving(outside("lid", side, spot.column, spot.row), motion), shape }
     job = shaped(job_with([part, outside("foot", :bottom), outside("plug", :rear)]), lengths)
-    expect plans_for(job).lean.figures.all.size == 2
+    expect plan_both_sets(job).lean.figures.all.size == 2
     expect_broken_lines_beside_first_part(job, side)
     for corner in Corner.all {
       if corner.faces(side) {

@@ -101,7 +101,7 @@ test "a corner can save the second perspective or move it, and each choice is un
   }
 }
 
-fn both_sets(tab: BrowserTab) -> List<Text> {
+fn results_of_both_sets(tab: BrowserTab) -> List<Text> {
   var seen = List<Text>()
   for set in ["Lean set", "Full set"] {
     tab.click(set)
@@ -113,7 +113,7 @@ fn both_sets(tab: BrowserTab) -> List<Text> {
 
 test "the sharpener from below has no remark, and Automatic puts everything back" {
   tab = open_tab("/")
-  before = both_sets(tab)
+  before = results_of_both_sets(tab)
   tab.type(choice, "Front, bottom and left side")
   expect tab.count(css(".remark")) == 0
   expect offers(tab) == ["7 figures for 290.00", "5 figures for 215.00"]
@@ -129,7 +129,7 @@ test "the sharpener from below has no remark, and Automatic puts everything back
   expect captions(tab)[3].contains(" taken along line 4–4 of FIG. 3,")
 
   tab.type(choice, "Automatic")
-  expect both_sets(tab) == before
+  expect results_of_both_sets(tab) == before
   expect tab.texts(css(".remark"))
     == ["Taken from this corner to show the features on the left side."]
 }

@@ -2,13 +2,13 @@ import ./examples
 import ./features { Feature, Features, Motion }
 import ./helpers { Answers, gaps, job_with, loose_job, outside, small, tiny_everywhere }
 import ./job { Pair }
-import ./lean { plans_for }
-import ./plan { plan_for }
+import ./lean { plan_both_sets }
+import ./plan { plan_full_set }
 import ./sides { is_disputed }
 
 test "the padlock's captions name each parent, moving part and twin" {
   job = examples.padlock()
-  expect as_text(job, plan_for(job)).lines() == [
+  expect as_text(job, plan_full_set(job)).lines() == [
     "BRIEF DESCRIPTION OF THE DRAWINGS",
     "",
     "FIG. 1 is a rear, top and right side perspective view of the padlock.",
@@ -30,13 +30,13 @@ test "the padlock's captions name each parent, moving part and twin" {
 
 test "a job with no title and nothing left out still reads well" {
   job = Job { ..Job(), requested: Side.all }
-  text = as_text(job, plan_for(job))
+  text = as_text(job, plan_full_set(job))
   expect text.ends_with("FIG. 7 is a bottom plan view of the invention.\n")
 }
 
 test "after area Z come AA and AB" {
   job = job_with(tiny_everywhere()[..27] + [small(outside("lamp", :front))])
-  plan = plan_for(job)
+  plan = plan_full_set(job)
   expect plan.figures.all[plan.figures.all.size - 3..].map(it => caption(job, plan, it)) == [
     "FIG. 31 is an enlarged view of area Z of FIG. 5, showing the pin 25.",
     "FIG. 32 is an enlarged view of area AA of FIG. 5, showing the pin 26.",
@@ -82,7 +82,7 @@ fn number_of(plan: Plan, side: Side) -> Int? {
 }
 
 fn is_left_out_as_twin(job: Job, side: Side) -> Bool {
-  number_of(plan_for(job), side) is none and not job.features.on(side).is_empty()
+  number_of(plan_full_set(job), side) is none and not job.features.on(side).is_empty()
 }
 
 // The first figure that shows a side's features square on, or else at all.
@@ -158,12 +158,12 @@ fn expect_list(job: Job, plan: Plan) {
 
 test "the list has a caption for each figure, and a reason for each other side" (answers: Answers) {
   job = answers.named_job()
-  expect_list(job, plan_for(job))
+  expect_list(job, plan_full_set(job))
 }
 
 test "the lean list has a caption for each figure, and a reason for each other side" (seed: u32) {
   job = loose_job(seed)
-  expect_list(job, plans_for(job).lean)
+  expect_list(job, plan_both_sets(job).lean)
 }
 
 // The list for this job, when its title and every second name have `gap` between their words.
@@ -174,7 +174,7 @@ fn list_with_gap(job: Job, gap: Str) -> Text {
   })
 
   spaced = Job { ..job, title: "{gap}new{gap}gadget{gap}", features: Features.of(features) }
-  as_text(spaced, plan_for(spaced))
+  as_text(spaced, plan_full_set(spaced))
 }
 
 test "the list reads the same, whatever is between the words that were typed" (answers: Answers) {
@@ -195,7 +195,7 @@ fn list_with_ending(job: Job, ending: Str) -> Text {
   })
 
   ended = Job { ..job, title: job.title + ending, features: Features.of(features) }
-  plans = plans_for(ended)
+  plans = plan_both_sets(ended)
   as_text(ended, if job.is_lean { plans.lean } else { plans.full })
 }
 
@@ -213,7 +213,7 @@ test "what was typed stays as it is, and a sentence only gains a period if it la
 
 test "the client reads of every part that's hidden, tiny or moving" (answers: Answers) {
   job = answers.named_job()
-  text = as_text(job, plan_for(job))
+  text = as_text(job, plan_full_set(job))
   for feature in job.features.all {
     mentions = text.lines().filter(line => line.contains("the {feature.name}"))
     if feature.is_hidden() { expect mentions.any(line => line.contains("sectional view")) }
@@ -226,7 +226,7 @@ test "the client reads of every part that's hidden, tiny or moving" (answers: An
 
 test "a plain side that nobody asked for has a remark, and each remark is true" (answers: Answers) {
   job = answers.named_job()
-  plan = plan_for(job)
+  plan = plan_full_set(job)
   for figure in plan.figures.all {
     :outside(side) = figure.view else continue
     said = remark(job, plan, figure)
@@ -256,7 +256,7 @@ test "with three pairs of twins, FIG. 1 is taken from the far corner, and says w
     height: twins,
   }
 
-  plan = plan_for(job)
+  plan = plan_full_set(job)
   expect caption(job, plan, plan.figures.all[0])
     == "FIG. 1 is a rear, bottom and left side perspective view of the gadget."
   expect remark(job, plan, plan.figures.all[0])

@@ -1,7 +1,7 @@
 import ./box { Cell }
 import ./helpers { inside, job_with, outside, turning }
 import ./job { Job }
-import ./plan { plan_for }
+import ./plan { plan_full_set }
 
 expect choose_cuts([outside("dial", :front)], [:front]) == []
 
@@ -93,5 +93,5 @@ test "no other set of as few cuts takes fewer figures" (parts: List<(Cell, Bool)
   }
 
   job = Job { ..job_with(hidden_features(parts)), requested: drawn }
-  expect plan_for(job).figures.all.size == 1 + drawn.size + cuts + extras
+  expect plan_full_set(job).figures.all.size == 1 + drawn.size + cuts + extras
 }

@@ -2,12 +2,12 @@ import ./box { Place }
 import ./captions { caption, remark }
 import ./helpers { gaps, inside, job_with, outside, small, turning }
 import ./job { Job, Pair }
-import ./plan { plan_for }
+import ./plan { plan_full_set }
 import ./wording { listed }
 
 // Each enlarged view's place, and its remark if it has one.
 fn enlarged(job: Job) -> List<(Place, Text?)> {
-  plan = plan_for(job)
+  plan = plan_full_set(job)
   plan.figures.all.filter_map(figure => {
     :enlarged(_, place) = figure.view else return none
     (place, remark(job, plan, figure))
@@ -24,7 +24,7 @@ const screws: List<Feature> = [
 test "the view that another part needs anyway stands for all the screws" {
   job = job_with(screws + [small(outside("light", :front, 2, 2))])
   expect enlarged(job) == [(screws[3].place, some("It also stands for 12, 14 and 16."))]
-  plan = plan_for(job)
+  plan = plan_full_set(job)
   expect plan.figures.all[2..].map(figure => caption(job, plan, figure))
     == ["FIG. 3 is an enlarged view of area A of FIG. 2, showing the screw and the light."]
 }
@@ -35,7 +35,7 @@ test "a screw with another outline keeps its own view, which has no remark" {
   job = job_with(features)
   expect enlarged(job)
     == [(screws[0].place, some("It also stands for 16 and 18.")), (screws[1].place, none)]
-  plan = plan_for(job)
+  plan = plan_full_set(job)
   expect plan.figures.all[2..].map(figure => caption(job, plan, figure)) == [
     "FIG. 3 is an enlarged view of area A of FIG. 2, showing the screw.",
     "FIG. 4 is an enlarged view of area B of FIG. 2, showing the screw.",

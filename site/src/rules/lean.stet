@@ -1,5 +1,5 @@
 // Trims the full set of figures to a lean one, in which perspectives stand for sides, and broken
-// lines for moved views. The rules of the lean set are the claims on `plans_for`.
+// lines for moved views. The rules of the lean set are the claims on `plan_both_sets`.
 import ./box { Corner, Plane, Side }
 import ./features { Feature }
 import ./figures { Figure, FigureList, Surface, View }
@@ -7,18 +7,18 @@ import ./job { Job }
 import ./meanings {
   faces, has_its_side, has_lean_perspectives, has_second_perspective, has_to_stay, is_drawn_moved,
   is_false_twin, is_home_of, is_part_of, is_plain, is_ticked, is_too_crowded, is_visible,
-  must_carry_a_line, outside_count, sides_of, stands_for, will_do,
+  must_carry_a_line, outside_count, sides_of, stands_for, suffice_for_lean_set,
 }
 import ./outsides { Outsides, choose_outsides }
-import ./plan { Omission, Plan, plan_for }
+import ./plan { Omission, Plan, plan_full_set }
 import ./quote { Rates, cents_for }
 
 part lemmas/lean
 
 pub data Plans { full: Plan, lean: Plan }
 
-pub fn plans_for(job: Job) -> Plans {
-  claim result.full == plan_for(job)
+pub fn plan_both_sets(job: Job) -> Plans {
+  claim result.full == plan_full_set(job)
 
   // Every feature is still visible in at least one figure.
   claim every feature in job.features.all {
@@ -51,8 +51,8 @@ pub fn plans_for(job: Job) -> Plans {
   // FIG. 1 is the same, and any other perspective is FIG. 2, which faces the other three sides.
   claim has_lean_perspectives(result.lean.figures, result.full.figures.all[0].view)
 
-  // Its outside figures meet rule 2, and no fewer would.
-  claim will_do(
+  // Its outside figures are enough, and no fewer would be.
+  claim suffice_for_lean_set(
     job,
     result.full.figures,
     sides_of(result.lean.figures),
@@ -61,7 +61,7 @@ pub fn plans_for(job: Job) -> Plans {
 
   claim every sides: List<Side> {
     every has_second: Bool {
-      if will_do(job, result.full.figures, sides, has_second) {
+      if suffice_for_lean_set(job, result.full.figures, sides, has_second) {
         outside_count(result.lean.figures.all) <= 1 + sides.size + Int(has_second)
       }
     }
@@ -91,7 +91,7 @@ pub fn plans_for(job: Job) -> Plans {
   claim never panics
   claim terminates
 
-  full = plan_for(job)
+  full = plan_full_set(job)
   children = views_that_stay(job, full.figures)
   :perspective(corner) = full.figures.all[0].view else panic("FIG. 1 is a perspective")
   proof parents_are_drawn(job, full.figures)
@@ -129,7 +129,7 @@ pub fn plans_for(job: Job) -> Plans {
 
 // The cutaway, moved and enlarged views of the lean set.
 fn views_that_stay(job: Job, full: FigureList) -> List<View> {
-  proved require has_stand_ins(job, full)
+  proved require omissions_have_partners(job, full)
 
   claim every view: View { result.has(view) == has_to_stay(job, full, view) }
 
@@ -139,7 +139,7 @@ fn views_that_stay(job: Job, full: FigureList) -> List<View> {
 }
 
 fn stays(job: Job, full: FigureList, view: View) -> Bool {
-  proved require has_stand_ins(job, full)
+  proved require omissions_have_partners(job, full)
 
   claim if full.has(view) { result == has_to_stay(job, full, view) }
 
@@ -160,7 +160,7 @@ pub fn is_crowded(features: [Feature], surface: Surface) -> Bool {
 
 // A side that has features is only left out of the full set as a twin, whose partners are opposite.
 fn has_tick(job: Job, full: FigureList, surface: Surface) -> Bool {
-  proved require has_stand_ins(job, full)
+  proved require omissions_have_partners(job, full)
 
   claim if full.has(surface.view()) { result == is_ticked(job, full, surface) }
 

@@ -5,12 +5,12 @@ import ./helpers { Answers, inside, job_with, moving, outside, remarks_of, small
 import ./job { Pair }
 
 fn captions_of(job: Job) -> List<Text> {
-  lean = plans_for(job).lean
+  lean = plan_both_sets(job).lean
   lean.figures.all.map(figure => caption(job, lean, figure))
 }
 
 fn moved_views(job: Job) -> Int {
-  plans_for(job).lean.figures.all.count(figure => figure.view is :moved(_))
+  plan_both_sets(job).lean.figures.all.count(figure => figure.view is :moved(_))
 }
 
 const three_controls: List<Feature> = [
@@ -37,7 +37,7 @@ test "a fourth moving part, or two in one spot, keep the moved view, which says 
       [ticked(knob), knob],
     )
   )
-  plans = plans_for(job)
+  plans = plan_both_sets(job)
   expect plans.lean.figures == plans.full.figures
   expect captions_of(job).all(it => not it.contains("broken"))
   expect remarks_of(job, plans.lean) == ["Too crowded for broken lines."]
@@ -46,16 +46,16 @@ test "a fourth moving part, or two in one spot, keep the moved view, which says 
 
 test "a tick keeps the moved view without a remark, but only on a part that moves" {
   job = job_with([ticked(turning(outside("dial", :top)))])
-  expect moved_views(job) == 1 and remarks_of(job, plans_for(job).lean) == []
+  expect moved_views(job) == 1 and remarks_of(job, plan_both_sets(job).lean) == []
   expect moved_views(job_with([turning(outside("dial", :top)), ticked(outside("lamp", :top))])) == 0
 }
 
 test "a tick counts for the partner only while its own side is left out" {
   knobs = [turning(outside("knob", :right)), ticked(turning(outside("knob", :left)))]
   var job = Job { ..job_with(knobs), width: Pair { likeness: each(:mirrored, :identical) } }
-  expect plans_for(job).lean.figures.has(:moved(:side(:right)))
+  expect plan_both_sets(job).lean.figures.has(:moved(:side(:right)))
   job.requested.push(:left)
-  expect plans_for(job).lean.figures.has(:moved(:side(:left))) and moved_views(job) == 1
+  expect plan_both_sets(job).lean.figures.has(:moved(:side(:left))) and moved_views(job) == 1
 }
 
 test "a tick on a part where two cuts cross keeps the moved view of each" {
@@ -71,7 +71,7 @@ test "an enlarged view keeps its remark under its new number" {
   // The top is dropped, though its screw is why the view has a remark.
   screws = [Side.front, Side.top].map(side => small(outside("screw", side)))
   job = job_with(screws + [turning(outside("dial", :front, 0, 0))])
-  lean = plans_for(job).lean
+  lean = plan_both_sets(job).lean
   last = lean.figures.all[lean.figures.all.size - 1]
   expect last.number == 3 and not lean.figures.has(:outside(:top))
   expect last.view is :enlarged(_, _) and remark(job, lean, last) == "It also stands for 14."
@@ -85,16 +85,16 @@ fn with_ticks(job: Job, is_separate: Bool) -> Job {
 
 test "the full set reads the same, whatever is ticked or chosen" (answers: Answers) {
   job = answers.named_job()
-  full = plans_for(job).full
+  full = plan_both_sets(job).full
   for other in [with_ticks(job, false), with_ticks(job, true), Job { ..job, is_lean: true }] {
-    expect plans_for(other).full == full
+    expect plan_both_sets(other).full == full
     expect captions.as_text(other, full) == captions.as_text(job, full)
     expect remarks_of(other, full) == remarks_of(job, full)
   }
 }
 
 fn reasons_of(job: Job) -> List<Text> {
-  lean = plans_for(job).lean
+  lean = plan_both_sets(job).lean
   lean.omissions.map(omission => reason(lean, omission))
 }
 
@@ -138,7 +138,7 @@ test "a second perspective stands for two sides, one of them a twin's opposite" 
     "The top carries no features.",
     "The bottom is shown in FIG. 2.",
   ]
-  expect remarks_of(job, plans_for(job).lean)
+  expect remarks_of(job, plan_both_sets(job).lean)
     == ["Taken from this corner to show the features on the left side."]
 }
 

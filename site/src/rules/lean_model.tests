@@ -1,11 +1,11 @@
-// Works the lean set out again from the ticket's words, by none of the code that chooses it.
+// Works the lean set out again from README.md's rules, by none of the code that chooses it.
 import ./box { Corner, Side }
 import ./captions { remark }
 import ./features { Feature }
 import ./figures { Figure, View }
 import ./helpers { Answers, loose_job }
 import ./job { Job }
-import ./lean { plans_for }
+import ./lean { plan_both_sets }
 import ./plan { Plan }
 import ./quote { Rates, total }
 import ./symmetry { partner_place, unmatched }
@@ -39,7 +39,7 @@ fn parent_view(plan: Plan, figure: Figure) -> View {
 }
 
 // `views` has the perspectives and the sides.
-fn meets_rule_2(job: Job, full: Plan, views: [View]) -> Bool {
+fn are_enough_outsides(job: Job, full: Plan, views: [View]) -> Bool {
   for part in job.features.all {
     if not part.is_hidden() and not views.any(view => view.shows(part)) { return false }
   }
@@ -74,8 +74,10 @@ fn expected_views(job: Job, full: Plan) -> List<View> {
 
   sides = selections(all.filter(view => view is :outside(_)))
   choices = sides.map(kept => [all[0]] + kept) + sides.map(kept => [all[0], second] + kept)
-  outside = choices.sorted_by(views => views.size).first_where(it => meets_rule_2(job, full, it))
-    else panic("the full set's own sides would do")
+  outside = choices
+      .sorted_by(views => views.size)
+      .first_where(it => are_enough_outsides(job, full, it))
+    else panic("the full set's own sides are enough")
   outside
     + all[1..].filter(view => view is not :outside(_) and not is_dropped_move(job, full, view))
 }
@@ -90,7 +92,7 @@ fn expected_broken_lines(job: Job, full: Plan, views: [View], view: View) -> Lis
 }
 
 fn expect_the_model(job: Job) {
-  plans = plans_for(job)
+  plans = plan_both_sets(job)
   (full, lean) = (plans.full, plans.lean)
   views = expected_views(job, full)
   expect lean.figures.all.map(figure => figure.view) == views
@@ -128,7 +130,7 @@ test "from each chosen corner, the lean set is the model's" {
 }
 
 test "the lean set is never longer or dearer" (seed: u32, rates: Rates) {
-  plans = plans_for(loose_job(seed))
+  plans = plan_both_sets(loose_job(seed))
   expect plans.lean.figures.all.size <= plans.full.figures.all.size
   expect total(plans.lean.figures, rates) <= total(plans.full.figures, rates)
 }

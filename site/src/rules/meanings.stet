@@ -277,9 +277,15 @@ pub spec fn has_to_stay(job: Job, full: FigureList, view: View) -> Bool {
   }
 }
 
-// Whether these sides meet rule 2 in README.md, with FIG. 1 and perhaps the perspective that faces
-// the other three sides.
-pub spec fn will_do(job: Job, full: FigureList, sides: [Side], has_second: Bool) -> Bool {
+// Whether these sides are enough, with FIG. 1 and perhaps the perspective that faces the other
+// three. They add none to the full set's, leave no side's features unseen, include any that's asked
+// for or in dispute, and give each view that stays a side to be taken from.
+pub spec fn suffice_for_lean_set(
+  job: Job,
+  full: FigureList,
+  sides: [Side],
+  has_second: Bool,
+) -> Bool {
   (every side in sides { full.has(:outside(side)) })
     and (every side: Side {
       is_plain(job, side) or sides.has(side) or has_second or faces(full.all[0].view, side)

@@ -2,7 +2,9 @@
 import ./box { Corner, Side }
 import ./figures { FigureList, View }
 import ./job { Job }
-import ./meanings { faces, has_its_side, has_to_stay, is_false_twin, is_plain, sides_of, will_do }
+import ./meanings {
+  faces, has_its_side, has_to_stay, is_false_twin, is_plain, sides_of, suffice_for_lean_set,
+}
 import ./sides { has_features, is_disputed }
 
 part lemmas/outsides
@@ -71,17 +73,19 @@ pub fn choose_outsides(job: Job, full: FigureList, corner: Corner, children: [Vi
 
   proved require every view in children { has_its_side(view, sides_of(full)) }
 
-  claim will_do(job, full, result.kept(), result.has_second)
+  claim suffice_for_lean_set(job, full, result.kept(), result.has_second)
   claim result.count() <= sides_of(full).size
   claim every sides: List<Side> {
     every has_second: Bool {
-      if will_do(job, full, sides, has_second) { result.count() <= sides.size + Int(has_second) }
+      if suffice_for_lean_set(job, full, sides, has_second) {
+        result.count() <= sides.size + Int(has_second)
+      }
     }
   }
 
   needs = needs_of(job, full, corner, children)
   prove every choice: Outsides {
-    needs.are_met_by(choice) == will_do(job, full, choice.kept(), choice.has_second)
+    needs.are_met_by(choice) == suffice_for_lean_set(job, full, choice.kept(), choice.has_second)
   } by {
     meets_the_needs(job, full, needs, choice, choice.kept())
   }
@@ -93,7 +97,9 @@ pub fn choose_outsides(job: Job, full: FigureList, corner: Corner, children: [Vi
   best = best_choice(needs, start)
   prove every sides: List<Side> {
     every has_second: Bool {
-      if will_do(job, full, sides, has_second) { best.count() <= sides.size + Int(has_second) }
+      if suffice_for_lean_set(job, full, sides, has_second) {
+        best.count() <= sides.size + Int(has_second)
+      }
     }
   } by {
     meets_the_needs(job, full, needs, keeping(sides, has_second), sides)

@@ -1,5 +1,5 @@
-// Turns a job into the figures to draw. The rules of the brief are the claims on `plan_for`,
-// together with those about numbers and parents that every FigureList keeps.
+// Turns a job into the full set of figures. Its rules are the claims on `plan_full_set`, together
+// with those about numbers and parents that every FigureList keeps.
 import ./box { Corner, Plane, Side, corner_where }
 import ./cuts { choose_cuts, marking_sides }
 import ./enlargements { Sharer, sharers, without_repeats }
@@ -32,8 +32,7 @@ pub fn Plan.in_broken_lines(self, features: [Feature], view: View) -> List<Featu
   features.filter(feature => feature.moves() and surfaces.any(surface => surface.has(feature)))
 }
 
-// This is the full set, which lean.stet starts from.
-pub fn plan_for(job: Job) -> Plan {
+pub fn plan_full_set(job: Job) -> Plan {
   // Every feature is visible in at least one figure. A partner doesn't count as showing it.
   claim every feature in job.features.all {
     any figure in result.figures.all { is_visible(feature, figure.view) }

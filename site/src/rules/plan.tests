@@ -3,11 +3,11 @@ import ./box { Axis, Place }
 import ./helpers { Answers, inside, job_with, outside, small, turning }
 import ./symmetry { partner_place }
 
-fn views(job: Job) -> List<View> { plan_for(job).figures.all.map(figure => figure.view) }
+fn views(job: Job) -> List<View> { plan_full_set(job).figures.all.map(figure => figure.view) }
 
 test "a bare box takes one perspective" {
   expect views(Job()) == [:perspective(:front_top_right)]
-  expect plan_for(Job()).omissions.map(it => it.excuse) == List.filled(6, Excuse.plain)
+  expect plan_full_set(Job()).omissions.map(it => it.excuse) == List.filled(6, Excuse.plain)
 }
 
 test "the perspective turns to face a mirrored side that's left out" {
@@ -27,7 +27,7 @@ test "a side with two screws in a spot only mirrors another that has two" {
 test "a plain side is drawn if a cut has nowhere else to be marked" {
   job = job_with([inside("motor", 1, 1, 1)])
   expect views(job)[1..] == [:outside(:right), :cutaway(Plane { axis: :depth, level: 1 })]
-  expect plan_for(job).omissions.map(it => it.side) == [:front, :rear, :left, :top, :bottom]
+  expect plan_full_set(job).omissions.map(it => it.side) == [:front, :rear, :left, :top, :bottom]
 }
 
 test "details share figures where they can" {
@@ -58,7 +58,7 @@ test "each small part or its like is enlarged, and each moving part is drawn mov
   answers: Answers,
 ) {
   job = answers.job()
-  plan = plan_for(job)
+  plan = plan_full_set(job)
   for feature in job.features.all {
     showing = plan.figures.showing(stand_in(plan, feature))
     like = job.features.all.filter(other => kind_of(other) == kind_of(feature))
@@ -97,7 +97,7 @@ fn adds_something(job: Job, side: Side) -> Bool {
 
 test "no figure is padding" (answers: Answers) {
   job = answers.job()
-  figures = plan_for(job).figures.all
+  figures = plan_full_set(job).figures.all
   for figure in figures {
     shown = job.features.all.filter(feature => figure.view.shows(feature))
     others = figures.filter(other => other.number != figure.number).map(other => other.view)

@@ -1,13 +1,14 @@
 // Why the lean set shows as much as the full one, for no more.
 part of lean
 
-spec fn has_stand_ins(job: Job, full: FigureList) -> Bool {
+// Each feature on a side that the full set leaves out has a partner to be drawn in its place.
+spec fn omissions_have_partners(job: Job, full: FigureList) -> Bool {
   every feature in job.features.all {
     any stand_in in job.features.all { stands_for(job, full, stand_in, feature) }
   }
 }
 
-// The full set's own sides would do, so there's always a choice.
+// The full set's own sides are enough, so there's always a choice.
 proof fn parents_are_drawn(job: Job, full: FigureList) {
   claim every view: View {
     if full.has(view) { has_its_side(view, sides_of(full)) }
@@ -23,7 +24,7 @@ proof fn has_those_sides(figures: FigureList, outsides: Outsides) {
 proof fn shows_every_feature(job: Job, full: FigureList, lean: FigureList) {
   require full.all.size >= 1 and full.all[0].view is :perspective(_)
   require has_lean_perspectives(lean, full.all[0].view)
-  require will_do(job, full, sides_of(lean), has_second_perspective(lean))
+  require suffice_for_lean_set(job, full, sides_of(lean), has_second_perspective(lean))
   require every plane: Plane {
     if full.has(:cutaway(plane)) { lean.has(:cutaway(plane)) }
   }
@@ -43,7 +44,7 @@ proof fn shows_every_feature(job: Job, full: FigureList, lean: FigureList) {
 
 // The full set only draws a plain side for a reason that keeps it in the lean one too.
 proof fn drops_no_plain_side(job: Job, full: FigureList, sides: [Side], has_second: Bool) {
-  require full.all.size >= 1 and will_do(job, full, sides, has_second)
+  require full.all.size >= 1 and suffice_for_lean_set(job, full, sides, has_second)
 
   claim every side: Side {
     if job.requested.has(side) or is_false_twin(job, side) or must_carry_a_line(full, side) {

@@ -1,4 +1,4 @@
-// Why a choice that meets the needs is one that meets rule 2.
+// Why a choice that meets the needs is enough for the lean set.
 part of outsides
 
 spec fn are_the_needs(job: Job, full: FigureList, needs: Needs) -> Bool {
@@ -22,7 +22,7 @@ proof fn meets_the_needs(
   require full.all.size >= 1 and are_the_needs(job, full, needs)
   require every side: Side { sides.has(side) == choice.keeps(side) }
 
-  claim needs.are_met_by(choice) == will_do(job, full, sides, choice.has_second)
+  claim needs.are_met_by(choice) == suffice_for_lean_set(job, full, sides, choice.has_second)
 
   prove every view: View { has_a_side(view, choice) == has_its_side(view, sides) }
 }
