@@ -94,36 +94,17 @@ pub fn plan_both_sets(job: Job) -> Plans {
   full = plan_full_set(job)
   children = views_that_stay(job, full.figures)
   :perspective(corner) = full.figures.all[0].view else panic("FIG. 1 is a perspective")
-  proof parents_are_drawn(job, full.figures)
   outsides = choose_outsides(job, full.figures, corner, children)
-  var figures = outside_figures(corner, outsides)
-  proof has_those_sides(figures, outsides)
-  add_children(edit figures, full.figures, children)
-  omissions = omissions_of(full.omissions, outsides)
-  dropped_moves = moves_dropped(full.figures, children)
-
-  prove every side: Side { figures.has(:outside(side)) == outsides.keeps(side) }
-  proof has_those_sides(figures, outsides)
-  prove has_second_perspective(figures) == outsides.has_second
-  prove has_lean_perspectives(figures, full.figures.all[0].view)
-  proof shows_every_feature(job, full.figures, figures)
-  proof drops_no_plain_side(job, full.figures, sides_of(figures), outsides.has_second)
-  proof counts_its_sides(full.figures)
-  prove outside_count(figures.all) <= outside_count(full.figures.all)
-  prove every rates: Rates { is_no_dearer(figures.all, full.figures.all, rates) } by {
-    fewer_cost_less(figures.all, full.figures.all, rates)
+  lean = Plan {
+    ..full,
+    figures: lean_figures(full.figures, corner, outsides, children),
+    omissions: omissions_of(full.omissions, outsides),
+    is_lean: true,
+    dropped_moves: moves_dropped(full.figures, children),
   }
 
-  proof fewer_cost_less(figures.all, full.figures.all, Rates {})
-  lean = Plan { ..full, figures, omissions, is_lean: true, dropped_moves }
-  prove every feature in job.features.all {
-    if feature.motion is not none and is_drawn_moved(full.figures, feature) {
-      is_shown_moving(job, lean, feature)
-    }
-  } by {
-    shows_the_movement(job, full.figures, lean, feature)
-  }
-
+  proof shows_as_much(job, full.figures, lean)
+  proof costs_no_more(full.figures, lean.figures)
   Plans { full, lean }
 }
 
@@ -172,6 +153,37 @@ fn has_tick(job: Job, full: FigureList, surface: Surface) -> Bool {
       surface.has(part)
     }
   })
+}
+
+fn lean_figures(
+  full: FigureList,
+  corner: Corner,
+  outsides: Outsides,
+  children: [View],
+) -> FigureList {
+  proved require every view in children {
+    view is not :perspective(_) | :outside(_)
+      and full.has(view)
+      and has_its_side(view, outsides.kept())
+  }
+
+  proved require every plane: Plane {
+    if full.has(:cutaway(plane)) { children.has(:cutaway(plane)) }
+  }
+
+  claim has_lean_perspectives(result, :perspective(corner))
+  claim has_second_perspective(result) == outsides.has_second
+  claim sides_of(result) == outsides.kept()
+  claim every view: View {
+    if view is not :perspective(_) | :outside(_) { result.has(view) == children.has(view) }
+  }
+
+  claim outside_count(result.all) <= 1 + outsides.count()
+  claim has_no_more_children(result.all, full.all)
+
+  var figures = outside_figures(corner, outsides)
+  add_children(edit figures, full, children)
+  figures
 }
 
 fn outside_figures(corner: Corner, outsides: Outsides) -> FigureList {

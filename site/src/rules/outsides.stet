@@ -71,8 +71,6 @@ pub fn choose_outsides(job: Job, full: FigureList, corner: Corner, children: [Vi
     is_plain(job, side) or full.has(:outside(side)) or faces(full.all[0].view, side)
   }
 
-  proved require every view in children { has_its_side(view, sides_of(full)) }
-
   claim suffice_for_lean_set(job, full, result.kept(), result.has_second)
   claim result.count() <= sides_of(full).size
   claim every sides: List<Side> {
@@ -91,6 +89,7 @@ pub fn choose_outsides(job: Job, full: FigureList, corner: Corner, children: [Vi
   }
 
   start = keeping(needs.allowed, false)
+  proof parents_are_drawn(full)
   prove every view in children { has_its_side(view, start.kept()) }
   prove needs.are_met_by(start)
   prove start.count() <= sides_of(full).size

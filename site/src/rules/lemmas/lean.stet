@@ -8,48 +8,51 @@ spec fn omissions_have_partners(job: Job, full: FigureList) -> Bool {
   }
 }
 
-// The full set's own sides are enough, so there's always a choice.
-proof fn parents_are_drawn(job: Job, full: FigureList) {
-  claim every view: View {
-    if full.has(view) { has_its_side(view, sides_of(full)) }
-  }
-}
-
-proof fn has_those_sides(figures: FigureList, outsides: Outsides) {
-  require every side: Side { figures.has(:outside(side)) == outsides.keeps(side) }
-
-  claim sides_of(figures) == outsides.kept()
-}
-
-proof fn shows_every_feature(job: Job, full: FigureList, lean: FigureList) {
+proof fn shows_as_much(job: Job, full: FigureList, lean: Plan) {
   require full.all.size >= 1 and full.all[0].view is :perspective(_)
-  require has_lean_perspectives(lean, full.all[0].view)
-  require suffice_for_lean_set(job, full, sides_of(lean), has_second_perspective(lean))
+  require has_lean_perspectives(lean.figures, full.all[0].view)
+  require suffice_for_lean_set(
+    job,
+    full,
+    sides_of(lean.figures),
+    has_second_perspective(lean.figures),
+  )
   require every plane: Plane {
-    if full.has(:cutaway(plane)) { lean.has(:cutaway(plane)) }
+    if full.has(:cutaway(plane)) { lean.figures.has(:cutaway(plane)) }
+  }
+
+  require every surface: Surface {
+    if full.has(:moved(surface)) {
+      lean.figures.has(:moved(surface)) or lean.dropped_moves.has(surface)
+    }
   }
 
   require every feature in job.features.all {
     any figure in full.all { is_visible(feature, figure.view) }
   }
 
+  claim every feature in job.features.all {
+    any figure in lean.figures.all { is_visible(feature, figure.view) }
+  }
+
   claim every side: Side {
-    is_plain(job, side) or any figure in lean.all { is_home_of(lean, figure.view, :side(side)) }
+    is_plain(job, side)
+      or any figure in lean.figures.all { is_home_of(lean.figures, figure.view, :side(side)) }
+  }
+
+  // The full set only draws a plain side for a reason that keeps it in the lean one too.
+  claim every side: Side {
+    if job.requested.has(side) or is_false_twin(job, side) or must_carry_a_line(full, side) {
+      lean.figures.has(:outside(side))
+    }
   }
 
   claim every feature in job.features.all {
-    any figure in lean.all { is_visible(feature, figure.view) }
-  }
-}
-
-// The full set only draws a plain side for a reason that keeps it in the lean one too.
-proof fn drops_no_plain_side(job: Job, full: FigureList, sides: [Side], has_second: Bool) {
-  require full.all.size >= 1 and suffice_for_lean_set(job, full, sides, has_second)
-
-  claim every side: Side {
-    if job.requested.has(side) or is_false_twin(job, side) or must_carry_a_line(full, side) {
-      sides.has(side)
+    if feature.motion is not none and is_drawn_moved(full, feature) {
+      is_shown_moving(job, lean, feature)
     }
+  } by {
+    shows_the_movement(job, full, lean, feature)
   }
 }
 
@@ -91,6 +94,20 @@ proof fn shows_the_movement(job: Job, full: FigureList, lean: Plan, feature: Fea
       }
     }
   }
+}
+
+proof fn costs_no_more(full: FigureList, lean: FigureList) {
+  require full.all.size >= 1 and full.all[0].view is :perspective(_)
+  require outside_count(lean.all) <= 1 + sides_of(full).size
+  require has_no_more_children(lean.all, full.all)
+
+  claim lean.all.size <= full.all.size
+  claim every rates: Rates { is_no_dearer(lean.all, full.all, rates) } by {
+    fewer_cost_less(lean.all, full.all, rates)
+  }
+
+  counts_its_sides(full)
+  fewer_cost_less(lean.all, full.all, Rates {})
 }
 
 proof fn counts_its_sides(full: FigureList) {

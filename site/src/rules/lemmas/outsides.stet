@@ -26,3 +26,10 @@ proof fn meets_the_needs(
 
   prove every view: View { has_a_side(view, choice) == has_its_side(view, sides) }
 }
+
+// The full set's own sides are enough, so there's always a choice.
+proof fn parents_are_drawn(full: FigureList) {
+  claim every view: View {
+    if full.has(view) { has_its_side(view, sides_of(full)) }
+  }
+}
