@@ -13,6 +13,8 @@ import ./meanings {
 }
 import ./sides { Excuse, Verdict, has_features, is_fair, verdict_on }
 
+part lemmas/plan
+
 pub data Omission { key side: Side, excuse: Excuse }
 
 // `verdicts` has the full set's verdict on each side, in the order of `Side.all`. `dropped_moves`
@@ -296,25 +298,4 @@ fn omissions(verdicts: [Verdict], drawn: [Side]) -> List<Omission> {
     :excused(excuse) = verdicts[Int(side)] else return none
     Omission { side, excuse }
   })
-}
-
-spec fn has_stand_in(job: Job, figures: FigureList, feature: Feature) -> Bool {
-  any other in job.features.all {
-    stands_for(job, figures, other, feature)
-      and is_seen_square_on(figures, other)
-      and (other.motion, other.is_small) == (feature.motion, feature.is_small)
-  }
-}
-
-// This is why `add_moved` and `add_enlarged` may pass over a feature that's on no surface that's
-// drawn.
-proof fn finds_a_stand_in(job: Job, figures: FigureList, feature: Feature) {
-  require job.features.all.has(feature)
-  require match feature.place {
-    :outside(side, _) => figures.has(:outside(side))
-      or (is_true_twin(job, side) and figures.has(:outside(opposite_of(side))))
-    :inside(_) => is_seen_square_on(figures, feature)
-  }
-
-  claim has_stand_in(job, figures, feature)
 }
