@@ -9,8 +9,11 @@ import ./sides { has_features, is_disputed }
 
 part lemmas/outsides
 
+// Each of the six sides is either in a set or out of it.
+const side_set_count = 1 << 6
+
 // Some of the six sides, as the sum of their weights.
-type SideSet = Int where 0 <= it < 64
+type SideSet = Int where 0 <= it < side_set_count
 
 // Each side outweighs all the later ones together. So of two sets, the heavier has the earliest
 // side that the other lacks.
@@ -154,6 +157,7 @@ fn keeping(sides: [Side], has_second: Bool) -> Outsides {
   }
 }
 
+// Tries every set of sides, with the second perspective and without it.
 fn best_choice(needs: Needs, start: Outsides) -> Outsides {
   proved require needs.are_met_by(start)
 
@@ -163,15 +167,15 @@ fn best_choice(needs: Needs, start: Outsides) -> Outsides {
   }
 
   var best = start
-  for code in 0..128 {
+  for sides in 0..side_set_count {
     invariant every other: Outsides {
-      if other.sides + 64 * Int(other.has_second) < code and needs.are_met_by(other) {
-        best.count() <= other.count()
-      }
+      if other.sides < sides and needs.are_met_by(other) { best.count() <= other.count() }
     }
 
-    choice = Outsides { sides: code % 64, has_second: code >= 64 }
-    if choice.rank() < best.rank() and needs.are_met_by(choice) { best = choice }
+    for has_second in [false, true] {
+      choice = Outsides { sides, has_second }
+      if choice.rank() < best.rank() and needs.are_met_by(choice) { best = choice }
+    }
   }
 
   best
