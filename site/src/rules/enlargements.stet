@@ -1,42 +1,21 @@
 // Lets tiny parts that are alike share one enlarged view.
-import unicode
-import ./features { Feature, Motion, Shape }
+import ./features { Feature }
 import ./figures { FigureList, View }
+import ./looks { Look, describes, look_of }
 import ./meanings { is_visible, shows_the_like }
-
-// Tiny parts are alike if they have the same look. It's worked out once, since that's slow for a
-// name.
-data Look { words: List<Text>, shape: Shape, motion: Motion?, is_hidden: Bool }
-
-fn look_of(feature: Feature) -> Look {
-  claim if feature.is_small { has_look(feature, result) }
-
-  key = unicode.name_key(feature.name)
-  Look {
-    words: unicode.words(key).map(word => "{word}"),
-    shape: feature.shape,
-    motion: feature.motion,
-    is_hidden: feature.is_hidden(),
-  }
-}
-
-spec fn has_look(feature: Feature, look: Look) -> Bool {
-  feature.is_small
-    and unicode.words(unicode.name_key(feature.name)) == look.words
-    and (feature.shape, feature.motion) == (look.shape, look.motion)
-    and (feature.place is :inside(_)) == look.is_hidden
-}
 
 // An enlarged view, with the looks of its tiny parts.
 data Detail { view: View, looks: List<Look> }
 
+spec fn is_tiny_with(look: Look, part: Feature) -> Bool { part.is_small and describes(look, part) }
+
 spec fn is_true_to(features: [Feature], detail: Detail) -> Bool {
   (every look in detail.looks {
-    any part in features { is_visible(part, detail.view) and has_look(part, look) }
+    any part in features { is_visible(part, detail.view) and is_tiny_with(look, part) }
   })
     and every part in features {
       if part.is_small and is_visible(part, detail.view) {
-        any look in detail.looks { has_look(part, look) }
+        any look in detail.looks { is_tiny_with(look, part) }
       }
     }
 }
@@ -75,7 +54,7 @@ pub fn without_repeats(views: [View], features: [Feature]) -> List<View> {
   prove every detail in kept {
     every look in detail.looks {
       every part in features {
-        if has_look(part, look) { shows_the_like(features, detail.view, part) }
+        if is_tiny_with(look, part) { shows_the_like(features, detail.view, part) }
       }
     }
   }
@@ -83,7 +62,7 @@ pub fn without_repeats(views: [View], features: [Feature]) -> List<View> {
   prove every detail in kept {
     every look: Look {
       every part in features {
-        if has_look(part, look) and shows_the_like(features, detail.view, part) {
+        if is_tiny_with(look, part) and shows_the_like(features, detail.view, part) {
           detail.looks.has(look)
         }
       }

@@ -1,8 +1,8 @@
 // Whether two opposite sides really are as alike as someone says that they are.
 import json { Json }
-import unicode
 import ./box { Axis, Cell, Place, Side, Spot }
 import ./features { Feature, Features }
+import ./looks { Look, describes, look_of }
 import ./meanings { face_each_other, has_own_partner, sides_match }
 
 // Identical sides look the same to someone who faces each in turn, and mirrored ones look flipped.
@@ -32,19 +32,10 @@ spec fn cell_behind(side: Side, spot: Spot) -> Cell {
   }
 }
 
-fn have_same_name(a: Feature, b: Feature) -> Bool {
-  unicode.words(unicode.name_key(a.name)) == unicode.words(unicode.name_key(b.name))
-}
+fn count_alike(features: [Feature], look: Look, place: Place) -> Int {
+  claim (result > 0) == any other in features { other.place == place and describes(look, other) }
 
-fn look_alike(a: Feature, b: Feature) -> Bool {
-  a.shape == b.shape and a.is_small == b.is_small and a.motion == b.motion and have_same_name(a, b)
-}
-
-fn count_alike(features: [Feature], feature: Feature, place: Place) -> Int {
-  claim (result > 0)
-    == any other in features { other.place == place and look_alike(other, feature) }
-
-  features.count(other => other.place == place and look_alike(other, feature))
+  features.count(other => other.place == place and look.fits(other))
 }
 
 // Partners are counted, so that one screw can't be the partner of two.
@@ -52,7 +43,8 @@ fn is_matched(features: [Feature], feature: Feature, likeness: Likeness) -> Bool
   claim result == has_own_partner(features, feature, likeness)
 
   place = partner_place(feature.place, likeness) else return false
-  count_alike(features, feature, place) >= max(1, count_alike(features, feature, feature.place))
+  look = look_of(feature)
+  count_alike(features, look, place) >= max(1, count_alike(features, look, feature.place))
 }
 
 // The features at either end of an axis that keep its two sides from being alike.
@@ -75,8 +67,9 @@ pub fn is_across(feature: Feature, axis: Axis) -> Bool {
 pub fn near_miss(features: [Feature], feature: Feature, likeness: Likeness) -> Feature? {
   :outside(side, _) = feature.place else return none
   wanted = partner_place(feature.place, likeness)
+  look = look_of(feature)
   unmatched(features, side.axis, likeness)
-    .filter(other => other.place.is_on(side.opposite()) and have_same_name(other, feature))
+    .filter(other => other.place.is_on(side.opposite()) and look.fits_name(other))
     .min_by(other => other.place != wanted)
 }
 
