@@ -7,6 +7,7 @@ import ./interview/interview
 import ./rules/examples
 import ./rules/intake
 import ./rules/job { Job }
+import ./rules/job_file
 
 pub action start_blank() {
   skip if running
@@ -24,7 +25,7 @@ pub action open_file(file: File) {
   queue if running
 
   text = await Files.read_text(file)
-  if text is some(written) and intake.read_file(written) is some(opened) {
+  if text is some(written) and job_file.read_file(written) is some(opened) {
     _ = await switch_to(opened)
   } else {
     toasts.show("That isn't a job that was saved from this page.", kind: :error)
@@ -32,7 +33,7 @@ pub action open_file(file: File) {
 }
 
 pub fn save_file() {
-  Files.download(File([intake.write_file(desk.job)], intake.file_name(desk.job)))
+  Files.download(File([job_file.write_file(desk.job)], job_file.file_name(desk.job)))
 }
 
 // The browser keeps only one job, so this asks before it replaces someone's own work.

@@ -5,8 +5,8 @@ import ../rules/box { Side }
 import ../rules/examples
 import ../rules/features { Feature }
 import ../rules/helpers { outside, small }
-import ../rules/intake { read_file }
 import ../rules/job { Job }
+import ../rules/job_file { read_file }
 import ../rules/wording { capitalized }
 
 with test_tabs
