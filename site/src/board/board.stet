@@ -1,13 +1,14 @@
 // The figures and the views that were left out, laid out around the box.
 import ../desk
-import ../drawing/markings { marked_sketch }
 import ../drawing/sheets { sketch_of }
-import ../drawing/sketch { Sketch }
+import ../drawing/sketch { sheet_height, sheet_width }
 import ../rules/captions
 import ../rules/figures { View }
 import ./box_view { TurningBox }
 import ./lines { Hatching, Lines }
 import ./turntable
+
+const sheet_box = "{-sheet_width / 2} {-sheet_height / 2} {sheet_width} {sheet_height}"
 
 pub view Board() {
   <section class="board" aria-label="The views around the box">
@@ -21,7 +22,6 @@ pub view Board() {
         subject={figure.view}
         heading="FIG. {figure.number}"
         note={captions.title(figure.view)}
-        sketch={marked_sketch(desk.job, desk.plan, figure)}
       />
     }
     for omission in desk.plan.omissions {
@@ -29,20 +29,21 @@ pub view Board() {
         subject={:outside(omission.side)}
         heading="No {omission.side.label} view"
         note={captions.short_reason(desk.plan, omission)}
-        sketch={sketch_of(desk.job, :outside(omission.side))}
       />
     }
   </section>
 }
 
-view Tile(subject: View, heading: Str, note: Str, sketch: Sketch) {
+view Tile(subject: View, heading: Str, note: Str) {
   <button
     class="plain tile"
     class.left-out={not desk.plan.figures.has(subject)}
     aria-pressed={turntable.picked == subject}
     on.click={turntable.toggle(subject)}
   >
-    <svg viewBox="-100 -75 200 150" aria-hidden="true"><Lines sketch={sketch}/></svg>
+    <svg viewBox={sheet_box} aria-hidden="true">
+      <Lines sketch={sketch_of(desk.job, desk.plan, subject)}/>
+    </svg>
     <span class="legend"><b>{heading}</b>" "<span>{note}</span></span>
   </button>
 }

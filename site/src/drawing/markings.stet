@@ -1,25 +1,13 @@
 // What a parent figure shows of the figures that are taken from it: a section line for each
-// cutaway, a circle round each area that's enlarged, and broken lines for a dropped moved view.
+// cutaway, and a circle round each area that's enlarged.
 import ../rules/areas { area_letters }
 import ../rules/figures { Figure, FigureList }
 import ../rules/job { Job }
-import ../rules/plan { Plan }
 import ./glyphs { middle_on, room_on }
-import ./sheets
 import ./sketch { Sketch, arc }
 import ./space { Panel, Point, size_of }
 
-pub fn marked_sketch(job: Job, plan: Plan, figure: Figure) -> Sketch {
-  broken = plan.in_broken_lines(job.features.all, figure.view)
-  sheets.sketch_with(
-    job,
-    figure.view,
-    broken,
-    sketch => mark(edit sketch, job, plan.figures, figure),
-  )
-}
-
-fn mark(edit sketch: Sketch, job: Job, figures: FigureList, figure: Figure) {
+pub fn mark_children(edit sketch: Sketch, job: Job, figures: FigureList, figure: Figure) {
   size = size_of(job)
   for child in figures.all {
     if child.parent != figure.number { continue }

@@ -2,8 +2,9 @@ import ../rules/box { Axis, Side, all_spots, thirds }
 import ../rules/captions { caption }
 import ../rules/helpers { Answers, inside, job_with, loose_job, outside, small, tiny_everywhere }
 import ../rules/lean { plan_both_sets }
-import ../rules/plan { plan_full_set }
+import ../rules/plan { Plan, plan_full_set }
 import ./drawing_helpers { distance }
+import ./sheets { sketch_of }
 import ./sketch { Stroke }
 
 fn marks(sketch: Sketch) -> List<Text> {
@@ -17,7 +18,7 @@ fn mark_of(figures: FigureList, child: Figure) -> Text {
 fn expect_marks_on_parents(job: Job, plan: Plan) {
   figures = plan.figures
   for figure in figures.all {
-    found = marks(marked_sketch(job, plan, figure))
+    found = marks(sketch_of(job, plan, figure.view))
     for child in figures.all {
       wanted = match child.view {
         :cutaway(_) if child.parent == figure.number => 2
@@ -44,7 +45,7 @@ test "a low, level cut is a line across the lower third, with arrows that look d
   job = job_with([outside("dial", :front), inside("cell", 0, 2, 0), inside("coil", 2, 2, 2)])
   plan = plan_full_set(job)
   figures = plan.figures
-  strokes = marked_sketch(job, plan, figures.all[1]).strokes
+  strokes = sketch_of(job, plan, figures.all[1].view).strokes
 
   // The front is 106 units square, and the line overshoots it by 11.
   line = strokes.filter(it => it.ink == :marking).flat_map(it => it.points)
@@ -57,7 +58,7 @@ test "the circle of an enlarged area is round the tiny feature" {
   job = job_with([small(outside("pin", :front, 2, 0))])
   plan = plan_full_set(job)
   figures = plan.figures
-  strokes = marked_sketch(job, plan, figures.all[1]).strokes
+  strokes = sketch_of(job, plan, figures.all[1].view).strokes
 
   // The circle begins at three o'clock, where it touches the right edge of the upper third.
   start = strokes.filter(it => it.ink == :marking)[0].points[0]
@@ -68,7 +69,7 @@ test "an area's letter isn't written inside the circle next to it" {
   job = job_with([small(outside("pin", :front, 1, 1)), small(outside("clip", :front, 2, 1))])
   plan = plan_full_set(job)
   figures = plan.figures
-  labels = marked_sketch(job, plan, figures.all[1]).labels
+  labels = sketch_of(job, plan, figures.all[1].view).labels
 
   // The pin's circle is in the middle of the paper, and is 35 units across.
   clip_area = labels.first_where(label => label.text == "B") else panic("area B isn't marked")
@@ -95,7 +96,7 @@ test "each label is nearest to its own circle or line, on a box of any shape" {
   plan = plan_full_set(job)
   figures = plan.figures
   for figure in figures.all {
-    sketch = marked_sketch(job, plan, figure)
+    sketch = sketch_of(job, plan, figure.view)
     drawn = sketch.strokes.filter(it => it.ink == :marking)
     children = figures.all.filter(it => it.parent == figure.number)
     expect drawn.size == children.size
@@ -114,7 +115,7 @@ test "a long job's sketch doesn't have both an area 12 and a part 12" {
   plan = plan_full_set(job)
   figures = plan.figures
   expect figures.all.size == 12
-  expect marked_sketch(job, plan, figures.all[1]).labels.count(it => it.text == "12") == 1
+  expect sketch_of(job, plan, figures.all[1].view).labels.count(it => it.text == "12") == 1
 }
 
 // What an enlarged view's caption calls its area.
@@ -134,7 +135,7 @@ fn expect_areas_to_be_told_apart(job: Job) {
     areas = plan.figures.all
       .filter(it => it.view is :enlarged(_, _) and it.parent == parent.number)
       .map(it => area_in(caption(job, plan, it)))
-    found = marks(marked_sketch(job, plan, parent))
+    found = marks(sketch_of(job, plan, parent.view))
     for area in areas {
       expect found.count(text => text == area) == 1
       expect not taken.has(area)

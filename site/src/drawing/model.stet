@@ -3,13 +3,16 @@ import ../rules/box { Side }
 import ../rules/figures { FigureList, Surface }
 import ../rules/job { Job }
 import ./glyphs { Glyph }
-import ./sheets
+import ./numerals
+import ./scenes
 import ./sketch { Label, Sketch }
 import ./space { Camera, Panel, Point, size_of }
 
 pub fn model_sketch(job: Job, figures: FigureList, camera: Camera, lit: Surface?) -> Sketch {
   size = size_of(job)
-  var sketch = sheets.turning_box(job, camera)
+  scene = scenes.perspective(job, camera)
+  var sketch = take scene.sketch
+  numerals.write_in_usual_places(edit sketch, scene.glyphs)
   for side in Side.all {
     panel = Panel(:side(side), size)
     if camera.sees(side) { name_side(edit sketch, panel) } else { sketch.outline(panel, :behind) }

@@ -6,7 +6,7 @@ import ../rules/job { Job, Length }
 import ../rules/lean { plan_both_sets }
 import ../rules/plan { plan_full_set }
 import ./drawing_helpers { distance, shaped }
-import ./markings { marked_sketch }
+import ./sheets { sketch_of }
 import ./space { Panel, size_of }
 
 // Half of a label's width and height, in the widest and tallest of the usual serif fonts.
@@ -59,7 +59,7 @@ fn expect_readable_sketches(job: Job) {
   plans = plan_both_sets(job)
   for plan in [plans.full, plans.lean] {
     for figure in plan.figures.all {
-      sketch = marked_sketch(job, plan, figure)
+      sketch = sketch_of(job, plan, figure.view)
       expect_labels_apart(sketch)
       expect_leaders_to_join(job, figure, sketch)
     }
@@ -106,7 +106,7 @@ test "labels stand apart on a side of any shape with nine two-letter areas and t
   )
   plan = plan_full_set(job)
   figures = plan.figures
-  sketch = marked_sketch(job, plan, figures.all[1])
+  sketch = sketch_of(job, plan, figures.all[1].view)
   expect sketch.labels.size == 16 + 9 + 6
   expect_labels_apart(sketch)
   expect_leaders_to_join(job, figures.all[1], sketch)

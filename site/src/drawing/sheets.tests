@@ -1,43 +1,36 @@
-import ../rules/box { Corner, Plane, Spot }
+import ../rules/box { Corner, Plane, Side, Spot }
 import ../rules/captions { caption }
-import ../rules/features { Motion, Shape }
+import ../rules/features { Feature, Motion, Shape }
 import ../rules/helpers { Answers, inside, job_with, loose_job, moving, outside, turning }
 import ../rules/job { Length }
 import ../rules/lean { plan_both_sets }
 import ../rules/plan { plan_full_set }
 import ./drawing_helpers { distance, shaped }
-import ./markings { marked_sketch }
+import ./glyphs { Glyph }
 import ./sketch { Stroke }
+import ./space { Panel, Point, size_of }
 
 test "each sketch labels just the features that its figure is proved to show" (answers: Answers) {
   job = answers.job()
-  for figure in plan_full_set(job).figures.all {
+  plan = plan_full_set(job)
+  for figure in plan.figures.all {
     shown = job.features.all.filter(it => figure.view.shows(it)).map(it => "{it.numeral}")
-    expect sketch_of(job, figure.view).labels.map(label => label.text).sorted() == shown.sorted()
-  }
-}
-
-test "features that share a place don't overlap, and stay in it" {
-  job = job_with(List.filled(each(1..=10), outside("pin", :front)))
-  glyphs = glyphs_on(job, :side(:front))
-  for i, glyph in glyphs {
-    expect max(glyph.middle.x.abs(), glyph.middle.y.abs()) + glyph.radius < 8.0 / 6.0
-    for other in glyphs[..i] {
-      gap = glyph.middle.plus(other.middle, times: -1.0)
-      expect max(gap.x.abs(), gap.y.abs()) > glyph.radius + other.radius
-    }
+    labels = sketch_of(job, plan, figure.view).labels.filter(label => label.ink != :marking)
+    expect labels.map(label => label.text).sorted() == shown.sorted()
   }
 }
 
 test "only a moving part gets phantom lines, and only in its moved figure" {
   job = job_with([turning(outside("dial", :top)), outside("lamp", :top, 0, 0)])
-  expect sketch_of(job, :moved(:side(:top))).strokes.count(it => it.ink == :phantom) == 1
-  expect sketch_of(job, :outside(:top)).strokes.count(it => it.ink == :phantom) == 0
+  plan = plan_full_set(job)
+  expect sketch_of(job, plan, :moved(:side(:top))).strokes.count(it => it.ink == :phantom) == 1
+  expect sketch_of(job, plan, :outside(:top)).strokes.count(it => it.ink == :phantom) == 0
 }
 
 // The middle of the only feature that the view shows, which has to be round.
 fn middle_in(feature: Feature, view: View) -> (F64, F64) {
-  strokes = sketch_of(job_with([feature]), view).strokes
+  job = job_with([feature])
+  strokes = sketch_of(job, plan_full_set(job), view).strokes
   circle = strokes.filter(it => it.ink == :feature).flat_map(it => it.points)
   across = circle[0].plus(circle[circle.size / 2])
   ((across.x / 2.0).round(), (across.y / 2.0).round())
@@ -62,18 +55,18 @@ test "a sketch has broken lines for the parts that its caption says, as a moved 
   lean = plan_both_sets(job).lean
   for figure in lean.figures.all {
     if figure.view is :moved(_) { continue }
-    lines = phantom_lines(marked_sketch(job, lean, figure))
+    lines = phantom_lines(sketch_of(job, lean, figure.view))
     expect lines.size == lean.in_broken_lines(job.features.all, figure.view).size
     expect lines.is_empty() != caption(job, lean, figure).contains("The broken lines show")
     if not lines.is_empty() and figure.view.surface() is some(surface) {
-      expect lines == phantom_lines(sketch_of(job, :moved(surface)))
+      expect lines == phantom_lines(sketch_of(job, lean, :moved(surface)))
     }
   }
 }
 
 fn expect_broken_lines_beside_first_part(job: Job, side: Side) {
   (part, lean) = (job.features.all[0], plan_both_sets(job).lean)
-  sketch = marked_sketch(job, lean, lean.figures.showing(part)[0])
+  sketch = sketch_of(job, lean, lean.figures.showing(part)[0].view)
   glyph = Glyph(part, job.features, Panel(:side(side), size_of(job)))
   points = phantom_lines(sketch).flat_map(line => line.points)
   expect not points.is_empty()

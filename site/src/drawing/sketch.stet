@@ -19,8 +19,11 @@ pub type Ink =
 pub data Stroke { ink: Ink, points: List<Point> }
 pub data Label { ink: Ink, at: Point, text: Text }
 
-// The sheet is 200 units wide and 150 high, and this is its lower right corner.
-const sheet_corner = Point { x: 100.0, y: 75.0 }
+pub const sheet_width = 200
+pub const sheet_height = 150
+
+// Its lower right corner, measured from its middle.
+const sheet_corner = Point { x: F64(sheet_width) / 2.0, y: F64(sheet_height) / 2.0 }
 
 // Half of the room that it needs in any of the style sheet's fonts, with a space on each side.
 pub fn Label.half_size(self) -> Point {
