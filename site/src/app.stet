@@ -44,7 +44,7 @@ view Page() {
       <Toolbar/>
     </header>
     <main>
-      <Interview/>
+      <Interview on.finish={unfinished.scroll_to_figure_list()}/>
       <div class="results">
         if desk.is_unreadable {
           <p class="alert warning" role="alert">

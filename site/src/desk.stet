@@ -2,7 +2,7 @@
 import storage
 import extra/undo { History }
 import widgets/toasts
-import ./interview/changes
+import ./interview/drafts
 import ./rules/box { Side }
 import ./rules/examples
 import ./rules/intake { is_sound, read_stored }
@@ -72,14 +72,14 @@ fn restore(version: Job) {
 
 fn keep(version: Job) {
   @saved.set(version)
-  changes.close_outdated()
+  drafts.close_outdated(@job.features)
 }
 
 // Once another tab has changed the job, an undo here would erase that tab's work.
 fn follow_other_tab() {
   @history.clear()
   @last_field = none
-  changes.close_outdated()
+  drafts.close_outdated(@job.features)
 }
 
 pub fn set_requested(side: Side, is_requested: Bool) {

@@ -1,14 +1,15 @@
 // The form that describes one feature, whether it's new or being changed.
 import unicode
-import ../desk
 import ../rules/box { Cell, Place, all_spots, thirds }
-import ../rules/features { Feature, Shape }
+import ../rules/features { Feature, Features, Shape }
 import ../rules/intake { is_name }
 import ../rules/wording { layer_names, place_name }
 
-// `id` is that of the name's field, and `children` has the form's buttons.
+// `features` are the job's, whose places are marked as taken. `id` is that of the name's field, and
+// `children` has the form's buttons.
 pub view FeatureForm(
   edit draft: Feature,
+  features: Features,
   id: HtmlName,
   label: Str,
   on.save: Feature,
@@ -41,6 +42,7 @@ pub view FeatureForm(
         :outside(side, _) => <Grid
           heading="Where it is"
           places={all_spots.map(spot => Place.outside(side, spot))}
+          features={features}
           chosen={edit @draft.place}
         />
         :inside(_) => for back in thirds {
@@ -51,6 +53,7 @@ pub view FeatureForm(
               down: spot.row,
               back,
             }))}
+            features={features}
             chosen={edit @draft.place}
           />
         }
@@ -80,7 +83,7 @@ fn bearings(place: Place) -> Text {
   }
 }
 
-view Grid(heading: Str, places: [Place], edit chosen: Place) {
+view Grid(heading: Str, places: [Place], features: Features, edit chosen: Place) {
   <div>
     <span class="heading">{heading}</span>
     <div class="grid">
@@ -89,7 +92,7 @@ view Grid(heading: Str, places: [Place], edit chosen: Place) {
           type="radio"
           name="place"
           aria-label={place_name(place)}
-          class.occupied={not desk.job.features.at(place).is_empty()}
+          class.occupied={not features.at(place).is_empty()}
           checked={@chosen == place}
           on.change={@chosen = place}
         />

@@ -3,15 +3,11 @@ import icons { Icon }
 import ../desk
 import ../rules/features { Feature }
 import ../rules/wording { place_name }
-import ./changes { ChangeForm }
-import ./feature_form { FeatureForm }
+import ./drafts { DraftForm, Form }
 
-pub const new_feature_id: HtmlName = "new-feature"
-
-pub view FeatureRows(listed: [Feature], empty: Str, edit draft: Feature) {
+pub view FeatureRows(listed: [Feature], empty: Str, form: Form) {
   fn add(feature: Feature) {
-    if not desk.change(job => job.features.add(feature)) { return }
-    @draft = Feature { name: "", place: feature.place }
+    if desk.change(job => job.features.add(feature)) { drafts.finish(form) }
   }
 
   if listed.is_empty() {
@@ -21,21 +17,33 @@ pub view FeatureRows(listed: [Feature], empty: Str, edit draft: Feature) {
       for feature in listed { <Row feature={feature}/> }
     </ul>
   }
-  <FeatureForm draft={edit @draft} id={new_feature_id} label="New feature" on.save={add(value)}>
+  <DraftForm form={form} features={desk.job.features} on.save={add(value)}>
     <button class="primary"><Icon name={icons.plus}/>"Add"</button>
-  </FeatureForm>
+  </DraftForm>
 }
 
 view Row(feature: Feature) {
+  fn open() {
+    drafts.open_change(feature, feature)
+    Window.focus(Form.change(feature).field_id())
+  }
+
+  fn save(changed: Feature) {
+    if desk.change(job => job.features.update(changed)) { drafts.finish(:change(feature)) }
+  }
+
   <li>
-    if changes.is_open(feature) {
-      <ChangeForm feature={feature}/>
+    if drafts.held_in(:change(feature)) is not none {
+      <DraftForm form={:change(feature)} features={desk.job.features} on.save={save(value)}>
+        <button type="button" on.click={drafts.finish(:change(feature))}>"Cancel"</button>
+        <button class="primary">"Save"</button>
+      </DraftForm>
     } else {
       <Summary feature={feature}/>
       <button
         class="ghost icon small"
         aria-label="Change {feature.name} {feature.numeral}"
-        on.click={changes.open(feature)}
+        on.click={open()}
       >
         <Icon name={icons.pencil}/>
       </button>

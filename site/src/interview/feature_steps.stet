@@ -1,28 +1,13 @@
 // The questions about what's on each side, and what's inside.
 import ../board/turntable
 import ../desk
-import ../rules/box { Cell, Side, Spot }
-import ../rules/features { Feature }
+import ../rules/box { Side }
 import ../rules/wording { capitalized }
+import ./drafts
 import ./feature_rows { FeatureRows }
 
-const blank_outside = Feature { name: "", place: :outside(:front, Spot { column: 1, row: 1 }) }
-const blank_inside = Feature { name: "", place: :inside(Cell { across: 1, down: 1, back: 1 }) }
-
-// These are kept here, so that a half-filled form is still there after a look at another step.
-var side = Side.front
-pub var outside_draft = blank_outside
-pub var inside_draft = blank_inside
-
-pub fn clear_drafts() {
-  @side = :front
-  @outside_draft = blank_outside
-  @inside_draft = blank_inside
-}
-
 pub fn go_to_side(next: Side) {
-  @side = next
-  if @outside_draft.place is :outside(_, spot) { @outside_draft.place = :outside(next, spot) }
+  drafts.choose_side(next)
   turntable.pick(:outside(next))
 }
 
@@ -32,7 +17,7 @@ pub view SidesStep() {
       count = desk.job.features.on(choice).size
       <button
         aria-label={capitalized(choice.name)}
-        aria-pressed={choice == @side}
+        aria-pressed={choice == drafts.chosen_side}
         on.click={go_to_side(choice)}
       >
         "{capitalized(choice.name)} "
@@ -43,9 +28,9 @@ pub view SidesStep() {
     }
   </div>
   <FeatureRows
-    listed={desk.job.features.on(@side)}
-    empty="Nothing is on the {@side.label} yet."
-    draft={edit @outside_draft}
+    listed={desk.job.features.on(drafts.chosen_side)}
+    empty="Nothing is on the {drafts.chosen_side.label} yet."
+    form={:new_outside}
   />
 }
 
@@ -53,6 +38,6 @@ pub view InsideStep() {
   <FeatureRows
     listed={desk.job.features.all.filter(feature => feature.is_hidden())}
     empty="Nothing is hidden, so there's no need for a cutaway."
-    draft={edit @inside_draft}
+    form={:new_inside}
   />
 }

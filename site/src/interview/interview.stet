@@ -2,9 +2,7 @@
 import icons { Icon }
 import widgets/tabs
 import ../board/turntable
-import ../results/unfinished
-import ../rules/box { Place }
-import ./changes
+import ./drafts { Draft }
 import ./feature_steps { InsideStep, SidesStep }
 import ./matches_step { MatchesStep }
 import ./motion_step { MotionStep }
@@ -28,7 +26,8 @@ table hint(step: Step) -> Str {
 
 var current = Step.object
 
-pub view Interview() {
+// `on.finish` hears the button at the end of the last step.
+pub view Interview(on.finish) {
   <section class="interview" id="interview" aria-label="Interview">
     <tabs.Tabs
       id="steps"
@@ -58,9 +57,7 @@ pub view Interview() {
       if Step.all.get(Int(@current) + 1) is some(next) {
         <button class="end" on.click={go_to(next)}>"Next"<Icon name={icons.arrow_right}/></button>
       } else {
-        <button class="primary end" on.click={unfinished.scroll_to_figure_list()}>
-          "See the figure list"
-        </button>
+        <button class="primary end" on.click={on.finish()}>"See the figure list"</button>
       }
     </footer>
   </section>
@@ -71,17 +68,17 @@ pub fn go_to(step: Step) {
   Window.focus_match("#interview [role=tab]", Int(step))
 }
 
-// Shows the list that this place belongs to, and focuses the field of one of its forms.
-pub fn return_to(place: Place, field: HtmlName) {
+// Shows the list that has this draft's form, and focuses that.
+pub fn return_to(draft: Draft) {
+  place = draft.feature.place
   @current = if place is :inside(_) { :inside } else { :sides }
   if place is :outside(side, _) { feature_steps.go_to_side(side) }
-  Window.focus(field)
+  Window.focus(draft.form.field_id())
 }
 
 // Nothing that was half done for the last job is carried into the next.
 pub fn start_over() {
   @current = :object
-  feature_steps.clear_drafts()
-  changes.close_all()
+  drafts.clear()
   turntable.let_go()
 }

@@ -1,8 +1,20 @@
 // The question of which features move.
 import ../desk
-import ../rules/features { Motion }
-import ./changes
+import ../rules/features { Feature, Motion }
+import ./drafts
 import ./feature_rows { Summary }
+
+// A feature's form doesn't ask what Motion does, so this is the one change that leaves it open.
+fn answer(feature: Feature, answered: Feature) {
+  draft = drafts.held_in(:change(feature))
+  if desk.change(job => job.features.update(answered)) and draft is some(typed) {
+    drafts.open_change(answered, Feature {
+      ..typed,
+      motion: answered.motion,
+      is_separate: answered.is_separate,
+    })
+  }
+}
 
 pub view MotionStep() {
   if desk.job.features.all.is_empty() {
@@ -20,7 +32,7 @@ pub view MotionStep() {
           aria-label="How {feature.name} {feature.numeral} moves"
           class.moving={feature.moves()}
           value={feature.motion}
-          on.change={changes.set_motion(feature, value)}
+          on.change={answer(feature, feature.with_motion(value))}
         >
           <option value="">"Stays put"</option>
           for motion in Motion.all { <option value={motion.name}>{motion.label}</option> }
@@ -31,7 +43,7 @@ pub view MotionStep() {
               type="checkbox"
               aria-label="Separate figure for {feature.name} {feature.numeral}"
               checked={feature.is_separate}
-              on.change={changes.set_separate(feature, checked)}
+              on.change={answer(feature, Feature { ..feature, is_separate: checked })}
             />
             "Separate figure"
           </label>
