@@ -35,15 +35,16 @@ pub view Board() {
 }
 
 view Tile(subject: View, heading: Str, note: Str) {
+  // In the markup, this would be worked out again whenever a card is picked.
+  live sketch = sketch_of(desk.job, desk.plan, subject)
+
   <button
     class="plain tile"
     class.left-out={not desk.plan.figures.has(subject)}
     aria-pressed={turntable.picked == subject}
     on.click={turntable.toggle(subject)}
   >
-    <svg viewBox={sheet_box} aria-hidden="true">
-      <Lines sketch={sketch_of(desk.job, desk.plan, subject)}/>
-    </svg>
+    <svg viewBox={sheet_box} aria-hidden="true"><Lines sketch={@sketch}/></svg>
     <span class="legend"><b>{heading}</b>" "<span>{note}</span></span>
   </button>
 }
