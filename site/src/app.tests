@@ -1,7 +1,7 @@
 // The page as a whole. The tests of each part are beside that part.
 import json
 import test_tabs { BrowserTab, TabStorageArea, css, open_tab }
-import ./page_helpers { tab_with }
+import ./page_helpers { bare_box, expect_price, tab_with }
 import ./rules/captions { caption, reason }
 import ./rules/helpers { Answers }
 import ./rules/plan { plan_full_set }
@@ -30,6 +30,30 @@ test "the page opens on a worked example" {
     "The left side is a mirror image of the right side, and each of its features has a partner in FIG. 3.",
     "The bottom carries no features.",
   ]
+}
+
+test "README.md's tea tin is quoted as it shows" {
+  tab = bare_box()
+  tab.type(css("#title"), "tea tin")
+  tab.click("Sides")
+  tab.type("New feature", "latch")
+  for control in ["Tiny, so enlarge it", "Add", "Top"] { tab.click(control) }
+  tab.type("New feature", "lid")
+  for control in ["Add", "Motion"] { tab.click(control) }
+  tab.type("How lid 14 moves", "Swings open")
+  expect tab.texts(css(".caption")) == [
+    "FIG. 1 is a front, top and right side perspective view of the tea tin.",
+    "FIG. 2 is a front elevation view of the tea tin.",
+    "FIG. 3 is a top plan view of the tea tin.",
+    "FIG. 4 is a view similar to FIG. 3, with the lid open.",
+    "FIG. 5 is an enlarged view of area A of FIG. 2, showing the latch.",
+  ]
+  expect_price(tab, "5 figures", "185.00")
+
+  tab.click("Lean set")
+  expect tab.texts(css(".caption"))[0].ends_with(". The broken lines show the lid open.")
+  expect tab.is_visible("The top is shown in FIG. 1.")
+  expect_price(tab, "3 figures", "110.00")
 }
 
 test "every step fits a phone, even with a very long name" {
