@@ -103,10 +103,13 @@ proof fn costs_no_more(full: FigureList, lean: FigureList) {
 
   claim lean.all.size <= full.all.size
   claim every rates: Rates { is_no_dearer(lean.all, full.all, rates) } by {
+    // It has no more figures of any kind, so the rates don't matter.
     fewer_cost_less(lean.all, full.all, rates)
   }
 
   counts_its_sides(full)
+
+  // This is for the number of figures, for which any rates serve.
   fewer_cost_less(lean.all, full.all, Rates {})
 }
 
